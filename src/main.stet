@@ -1,0 +1,30 @@
+// cut-the-stream --listen HOST:PORT
+//
+// A test relay that cuts a TCP stream at awkward places. README.md has the protocol.
+
+import cli
+import net
+import tasks
+import server/listener
+import ./lobby { Hunts }
+import ./talk
+
+data Options is cli.Cli {
+  listen: net.Address,  // where test clients and test servers dial in
+}
+
+// The exit code is 2 for a bad option, and 1 for any other failure.
+fn main() {
+  Options { listen: address } = cli.read<Options>("cut-the-stream")
+  with Hunts = lobby.new() {
+    has_listened = listener.serve(
+      address.host,
+      address.port,
+      talk.options,
+      port => Console.line("listening on {address.line_with_port(port)}"),
+      connection => talk.handle_connection(edit connection),
+      talk.send_goodbye,
+    )
+    if not has_listened { tasks.quit(1) }
+  }
+}

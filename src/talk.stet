@@ -1,0 +1,34 @@
+// Reads the first line of each connection, which says what the connection is for.
+import net
+import tasks
+import server/listener
+import ./lobby
+
+const max_line_size = 4096
+
+pub const options: listener.Options = listener.Options {
+  shutdown_timeout: 4s,
+  files_per_connection: 0,
+  limits: tasks.Limits { cpu: :per_slice(10s), memory: 16 << 20 },
+}
+
+pub fn handle_connection(edit connection: listener.Connection) {
+  connection.mark_idle()
+  if connection.read_line(max_line_size) != "hunt" {
+    return connection.send("error unknown command\n")
+  }
+
+  host = lobby.open_hunt()
+  connection.send("key {host.key}\n")
+  connection.mark_idle()
+  _ = connection.read_line(max_line_size)
+}
+
+// The listener calls this whenever a connection ends, unless handle_connection returned normally.
+pub fn send_goodbye(socket: net.Conn, reason: listener.EndReason) {
+  match reason {
+    :full => _ = Net.write(socket, "error the relay is full\n")
+    :too_long => _ = Net.write(socket, "error the line is too long\n")
+    :draining | :idle | :stopped(_) | :closed | :aborted => {}
+  }
+}
