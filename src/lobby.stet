@@ -1,17 +1,96 @@
-// The state that connections share: the hunts that are open, each under its secret key.
+// The state that connections share: the open hunts, and who has dialed in to each.
+//
+// A hunt's control connection holds a Host, and announces one run at a time. A test client and a
+// test server each hold a Guest, and the run starts when both are there.
 import codec
-import shared_state { SharedState, Table, Visitor }
+import net
+import shared_state { SharedState, Table, Tx, Visitor }
+import tasks
+import ./plan { Side }
+
+const hunt_changed = tasks.Notify.new()
 
 pub shared port Hunts = SharedState<Lobby>
 
 // Each hunt belongs to a connection, so the listener's limit on those bounds the table.
-pub type Lobby { hunts: Table<Text, Hunt> = Table() }
+pub type Lobby { hunts: Table<Text, Hunt> = Table(), next_id: Int = 0 }
 
-type Hunt {}
+data Caller { id: Int, socket: net.ConnId }
+
+// `client` and `server` are waiting for a run, which they may do while the last one goes on.
+type Hunt { client: Caller? = none, server: Caller? = none, stage: Stage = :between_runs }
+type Stage = between_runs | announced | started(Run)
+
+type Run {
+  client: Caller,
+  server: Caller,
+  sending: List<Int>,  // the callers whose direction hasn't ended
+  is_stopped: Bool = false,
+}
+
+pub type Refusal = no_such_hunt | place_taken
+
+// A guest is released once both directions of its run have ended, or its run or hunt is over.
+pub type Status = waiting | in_run(Assignment) | released
+
+// What a guest's task needs to carry its direction.
+pub data Assignment { peer: net.ConnId }
 
 fn Lobby.visit_tables(edit self, edit visitor: Visitor) { @hunts.visit(edit visitor) }
 
 pub fn new() -> SharedState<Lobby> { shared_state.new(Lobby {}, Lobby.visit_tables) }
+
+fn Hunt.start_if_ready(edit self) {
+  if @stage is :announced and @client is some(client) and @server is some(server) {
+    self = Hunt { stage: :started(Run { client, server, sending: [client.id, server.id] }) }
+  }
+}
+
+fn Hunt.announce(edit self) {
+  @stage = :announced
+  @start_if_ready()
+}
+
+fn Hunt.join(edit self, side: Side, caller: Caller) {
+  edit place = if side is :client { @client } else { @server }
+  if place is not none { fail Refusal.place_taken }
+  place = caller
+  @start_if_ready()
+}
+
+fn Hunt.finish_sending(edit self, id: Int) {
+  if edit @stage is :started(run) { run.sending.retain(sender => sender != id) }
+}
+
+fn Hunt.leave(edit self, id: Int) {
+  if @client?.id == id { @client = none }
+  if @server?.id == id { @server = none }
+  @finish_sending(id)
+}
+
+fn Hunt.stop_run(edit self) {
+  if edit @stage is :started(run) { run.is_stopped = true }
+}
+
+fn Hunt.is_quiet(self) -> Bool { @stage is :started(run) and run.sending.is_empty() }
+
+fn Hunt.status(self, id: Int) -> Status {
+  if @client?.id == id or @server?.id == id { return :waiting }
+  :started(run) = @stage else return :released
+  if run.is_stopped or run.sending.is_empty() { return :released }
+  if id == run.client.id { return :in_run(Assignment { peer: run.server.socket }) }
+  if id == run.server.id { return :in_run(Assignment { peer: run.client.socket }) }
+  :released
+}
+
+fn changes_to(key: Str) -> tasks.Notify { hunt_changed.derive_from_text(key) }
+
+// Does nothing if the hunt is over.
+fn Lobby.update(edit self, edit tx: Tx, key: Str, change: fn(edit Hunt)) {
+  edit hunt = @hunts.get_to_edit(key) else return
+  change(edit hunt)
+  tx.wake_all(changes_to(key))
+}
 
 // The control connection's hold on its hunt, which ends when this is dropped.
 pub unique type Host { pub readonly key: Text } cleanup close_hunt(key)
@@ -23,5 +102,67 @@ pub fn open_hunt() -> Host {
 }
 
 fn close_hunt(key: Str) {
-  shared_state.change(Hunts, (lobby, _) => lobby.hunts.remove(key))
+  shared_state.change(Hunts, (lobby, tx) => {
+    lobby.hunts.remove(key)
+    tx.wake_all(changes_to(key))
+  })
+}
+
+pub fn Host.announce_run(self) {
+  shared_state.change(Hunts, (lobby, tx) => lobby.update(edit tx, @key, hunt => hunt.announce()))
+}
+
+pub fn Host.has_run_started(self) -> Bool {
+  shared_state.read(Hunts, lobby => lobby.hunts.at(@key).stage is :started(_))
+}
+
+// Gives the run's streams `grace` to end by themselves, and then stops them.
+pub fn Host.end_run(self, grace: Duration) {
+  @wait_for_quiet(grace)
+  shared_state.change(Hunts, (lobby, tx) => lobby.update(edit tx, @key, hunt => hunt.stop_run()))
+  @wait_for_quiet(forever)
+}
+
+fn Host.wait_for_quiet(self, timeout: Duration) {
+  _ = changes_to(@key)
+    .wait_until(timeout, () => shared_state.read(Hunts, lobby => lobby.hunts.at(@key).is_quiet()))
+}
+
+// A test client's or test server's place in a hunt, which is given up when this is dropped.
+pub unique type Guest { key: Text, id: Int } cleanup leave(key, id)
+
+pub fn join(key: Str, side: Side, socket: net.ConnId) -> Guest fails Refusal {
+  id = shared_state.change(Hunts, (lobby, tx) => {
+    lobby.next_id += 1
+    caller = Caller { id: lobby.next_id, socket }
+    edit hunt = lobby.hunts.get_to_edit(key) else fail Refusal.no_such_hunt
+    hunt.join(side, caller)
+    tx.wake_all(changes_to(key))
+    caller.id
+  })
+
+  Guest { key, id }
+}
+
+fn leave(key: Str, id: Int) {
+  shared_state.change(Hunts, (lobby, tx) => lobby.update(edit tx, key, hunt => hunt.leave(id)))
+}
+
+// This is woken whenever the guest's status may have changed.
+pub fn Guest.changes(self) -> tasks.Notify { changes_to(@key) }
+
+pub fn Guest.status(self) -> Status {
+  shared_state.read(
+    Hunts,
+    lobby => lobby.hunts.get(@key).map(hunt => hunt.status(@id)) else :released,
+  )
+}
+
+pub fn Guest.is_released(self) -> Bool { @status() is :released }
+
+pub fn Guest.finish_sending(self) {
+  shared_state.change(
+    Hunts,
+    (lobby, tx) => lobby.update(edit tx, @key, hunt => hunt.finish_sending(@id)),
+  )
 }

@@ -1,5 +1,6 @@
 // These tests run the real main on a simulated network and clock.
-import server/scenarios { checkpoint, send_sigterm, write_bytes }
+import tasks
+import server/scenarios { checkpoint, close, send_sigterm, write_bytes, write_bytes_until }
 
 fn with_relay(scene: fn()) {
   scenarios.run(main, settings: ["--listen", "127.0.0.1:8090"], scene)
@@ -8,6 +9,17 @@ fn with_relay(scene: fn()) {
 // Sends text on the named connection, which stays open, and returns what arrives within a second.
 fn send(connection: Str, text: Str) -> Text {
   write_bytes(connection, text, 1s).bytes().utf8_lossy()
+}
+
+fn receive(connection: Str) -> Text { send(connection, "") }
+
+fn is_closed(connection: Str) -> Bool { write_bytes(connection, "", 1s).is_closed() }
+
+// Dials in on the connections "client" and "server", to a run that has been announced.
+fn start_run(key: Str) {
+  expect send("server", "server {key}\n") == ""
+  expect send("client", "client {key}\n") == "go\n"
+  expect receive("server") == "go\n"
 }
 
 // Opens a hunt on the named control connection, and returns its key.
@@ -33,9 +45,96 @@ test "a bad first line is refused, and closes the connection" with scenarios {
   })
 }
 
+test "a run carries bytes both ways, and its report ends it" with scenarios {
+  with_relay(() => {
+    start_run(open("control", "hunt"))
+    expect send("client", "GET / HTTP/1.1\r\n\r\n") == ""
+    expect send("server", "pong") == "GET / HTTP/1.1\r\n\r\n"
+    expect receive("client") == "pong"
+    expect send("control", "fail\n") == "broken uncut\n"
+    expect is_closed("client") and is_closed("server")
+  })
+}
+
+test "bytes that are sent before the go aren't lost" with scenarios {
+  with_relay(() => {
+    key = open("control", "hunt")
+    expect send("client", "client {key}\nearly") == ""
+    expect send("client", " bird") == ""
+    close("client")
+    expect send("server", "server {key}\n") == "go\nearly bird"
+  })
+}
+
+test "a caller needs the key, and a free place" with scenarios {
+  with_relay(() => {
+    key = open("control", "hunt")
+    expect send("stranger", "client guess\n") == "error no such hunt\n"
+    expect send("first", "server {key}\n") == ""
+    expect send("second", "server {key}\n") == "error a server is already waiting\n"
+    close("first")
+    start_run(key)
+  })
+}
+
+test "a hunt ends with its control connection" with scenarios {
+  with_relay(() => {
+    key = open("control", "hunt")
+    start_run(key)
+    expect send("next", "server {key}\n") == ""
+    close("control")
+    for connection in ["client", "server", "next"] {
+      reply = write_bytes(connection, "", 1s)
+      expect reply.bytes() == "" and reply.is_closed()
+    }
+
+    expect send("late", "server {key}\n") == "error no such hunt\n"
+  })
+}
+
+test "a report needs a run that took place" with scenarios {
+  with_relay(() => {
+    key = open("a", "hunt")
+    expect send("alone", "client {key}\n") == ""
+    expect send("a", "fail\n") == "error the client and the server haven't both dialed in\n"
+
+    start_run(open("b", "hunt"))
+    expect send("b", "maybe\n") == "error expected pass or fail\n"
+  })
+}
+
+test "callers who dial at once are paired within their own hunts" with scenarios {
+  with_relay(() => {
+    keys = [open("a", "hunt"), open("b", "hunt")]
+    sides = ["client", "server"]
+    replies = simulate(only: [], () => tasks.map_index(4, i => {
+      greeting = "{sides[i % 2]} {keys[i / 2]}\nfrom {i}"
+      write_bytes_until("caller-{i}", greeting, 5s, reply => reply.bytes().size >= 9)
+        .bytes()
+        .utf8_lossy()
+    }))
+
+    expect replies == ["go\nfrom 1", "go\nfrom 0", "go\nfrom 3", "go\nfrom 2"]
+  })
+}
+
 test "a shutdown doesn't wait for a hunt" with scenarios {
   with_relay(() => {
-    _ = open("control", "hunt")
+    key = open("control", "hunt")
+    start_run(key)
+    expect send("next", "server {key}\n") == ""
+    since = checkpoint()
+    send_sigterm()
+    expect since.exit_codes() == [0]
+    expect checkpoint().at - since.at < 1000
+  })
+}
+
+test "a shutdown doesn't wait for a run that's half closed" with scenarios {
+  with_relay(() => {
+    start_run(open("control", "hunt"))
+    close("client")
+    expect receive("control") == ""
     since = checkpoint()
     send_sigterm()
     expect since.exit_codes() == [0]

@@ -2,26 +2,27 @@
 import net
 import tasks
 import server/listener
-import ./lobby
+import ./control
+import ./guest
 
 const max_line_size = 4096
 
 pub const options: listener.Options = listener.Options {
   shutdown_timeout: 4s,
   files_per_connection: 0,
+  memory_per_connection: 512 << 10,
   limits: tasks.Limits { cpu: :per_slice(10s), memory: 16 << 20 },
 }
 
 pub fn handle_connection(edit connection: listener.Connection) {
   connection.mark_idle()
-  if connection.read_line(max_line_size) != "hunt" {
-    return connection.send("error unknown command\n")
+  line = connection.read_line(max_line_size).utf8_lossy()
+  match line.words().list() {
+    ["hunt"] => control.serve(edit connection)
+    ["client", key] => guest.serve(edit connection, :client, key)
+    ["server", key] => guest.serve(edit connection, :server, key)
+    else => connection.send("error unknown command\n")
   }
-
-  host = lobby.open_hunt()
-  connection.send("key {host.key}\n")
-  connection.mark_idle()
-  _ = connection.read_line(max_line_size)
 }
 
 // The listener calls this whenever a connection ends, unless handle_connection returned normally.

@@ -1,0 +1,80 @@
+// Serves a test client's or test server's connection, for one run.
+//
+// Each of a run's two tasks reads its own connection and writes to the other's socket, so a socket
+// has just one writer, and the directions don't wait for each other.
+import net
+import tasks
+import server/listener
+import ./lobby { Assignment, Guest }
+import ./plan { Side }
+import ./pump
+
+// A receiver that stops reading may be the very bug that's being hunted.
+const max_write_stall = 1h
+
+// A shutdown doesn't end a guest's waits, so each looks for one this often.
+const drain_check = 500ms
+
+pub fn serve(edit connection: listener.Connection, side: Side, key: Str) {
+  guest = lobby.join(key, side, connection.socket) catch refusal {
+    return connection.send(match refusal {
+      :no_such_hunt => "error no such hunt\n"
+      :place_taken => "error a {side.name} is already waiting\n"
+    })
+  }
+
+  // From here on the hunt decides how long the connection lasts.
+  connection.idle_timeout = forever
+  connection.evict_when_full = :never
+
+  // Other reasons have a goodbye message, which would be taken for part of the stream.
+  take_part(edit connection, guest) catch _ { fail listener.EndReason.aborted }
+}
+
+fn take_part(edit connection: listener.Connection, guest: Guest) {
+  assignment = wait_for_run(edit connection, guest) else return
+  tasks.cancel_when(() => relay(edit connection, assignment), () => wait_for_release(guest))
+  guest.finish_sending()
+  discard_input(edit connection, guest)
+}
+
+// Returns none if the hunt ends first, or if the caller hangs up without having sent anything.
+fn wait_for_run(edit connection: listener.Connection, guest: Guest) -> Assignment? {
+  while not listener.is_draining() {
+    woke = connection.wait_for(guest.changes(), drain_check, () => guest.status() is not :waiting)
+    match guest.status() {
+      :in_run(assignment) => return assignment
+      :released => return none
+      :waiting => if woke is :peer_closed and connection.buffered_size() == 0 { return none }
+    }
+  }
+
+  none
+}
+
+fn relay(edit connection: listener.Connection, assignment: Assignment) {
+  tasks.idle_write_timeout(max_write_stall, () => {
+    if Net.write(assignment.peer, "go\n") is :sent { pump.carry(edit connection, assignment.peer) }
+  })
+}
+
+// Keeps the socket open while the other direction needs it. What the caller still sends is dropped,
+// or it could block in a write and never read its answer.
+fn discard_input(edit connection: listener.Connection, guest: Guest) {
+  while not guest.is_released() and not listener.is_draining() {
+    connection.skip(connection.buffered_size())
+    _ = connection.wait_for_input_or(
+      guest.changes(),
+      drain_check,
+      () => guest.is_released(),
+    ) catch :closed {
+      return wait_for_release(guest)
+    }
+  }
+}
+
+fn wait_for_release(guest: Guest) {
+  while not listener.is_draining() and not tasks.is_canceled() {
+    if guest.changes().wait_until(drain_check, () => guest.is_released()) { return }
+  }
+}
