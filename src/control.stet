@@ -1,6 +1,7 @@
 // Serves a hunt's control connection: it announces each run, and reads the client's report of it.
 import server/listener
 import ./lobby { Host }
+import ./plan { Plan }
 
 const max_report_size = 64
 const max_report_wait = 1h
@@ -13,23 +14,23 @@ type Verdict = passed | failed
 // The client broke the protocol, which ends its hunt.
 type Misstep = not_a_report | too_early
 
-pub fn serve(edit connection: listener.Connection) {
+pub fn serve(edit connection: listener.Connection, plan: Plan) {
   host = lobby.open_hunt()
   connection.send("key {host.key}\n")
-  verdict = run(edit connection, host) catch Misstep(misstep) {
+  verdict = run(edit connection, host, plan) catch Misstep(misstep) {
     return connection.send(match misstep {
       :not_a_report => "error expected pass or fail\n"
       :too_early => "error the client and the server haven't both dialed in\n"
     })
   }
 
-  connection.send(if verdict is :passed { "clean\n" } else { "broken uncut\n" })
+  connection.send(if verdict is :passed { "clean\n" } else { "broken {plan.recipe()}\n" })
 }
 
-fn run(edit connection: listener.Connection, host: Host) -> Verdict {
-  host.announce_run()
-  connection.send("run uncut\n")
-  connection.idle_timeout = max_report_wait
+fn run(edit connection: listener.Connection, host: Host, plan: Plan) -> Verdict {
+  host.announce_run(plan)
+  connection.send("run {plan.recipe()}\n")
+  connection.idle_timeout = max_report_wait + plan.total_pause()
   connection.mark_idle()
   verdict: Verdict = match connection.read_line(max_report_size).utf8_lossy() {
     "pass" => :passed

@@ -54,7 +54,9 @@ fn wait_for_run(edit connection: listener.Connection, guest: Guest) -> Assignmen
 
 fn relay(edit connection: listener.Connection, assignment: Assignment) {
   tasks.idle_write_timeout(max_write_stall, () => {
-    if Net.write(assignment.peer, "go\n") is :sent { pump.carry(edit connection, assignment.peer) }
+    if Net.write(assignment.peer, "go\n") is :sent {
+      pump.carry(edit connection, assignment.peer, assignment.cuts)
+    }
   })
 }
 

@@ -6,7 +6,7 @@ import codec
 import net
 import shared_state { SharedState, Table, Tx, Visitor }
 import tasks
-import ./plan { Side }
+import ./plan { Cut, Plan, Side }
 
 const hunt_changed = tasks.Notify.new()
 
@@ -19,9 +19,10 @@ data Caller { id: Int, socket: net.ConnId }
 
 // `client` and `server` are waiting for a run, which they may do while the last one goes on.
 type Hunt { client: Caller? = none, server: Caller? = none, stage: Stage = :between_runs }
-type Stage = between_runs | announced | started(Run)
+type Stage = between_runs | announced(Plan) | started(Run)
 
 type Run {
+  plan: Plan,
   client: Caller,
   server: Caller,
   sending: List<Int>,  // the callers whose direction hasn't ended
@@ -34,20 +35,27 @@ pub type Refusal = no_such_hunt | place_taken
 pub type Status = waiting | in_run(Assignment) | released
 
 // What a guest's task needs to carry its direction.
-pub data Assignment { peer: net.ConnId }
+pub data Assignment { peer: net.ConnId, cuts: List<Cut> }
 
 fn Lobby.visit_tables(edit self, edit visitor: Visitor) { @hunts.visit(edit visitor) }
 
 pub fn new() -> SharedState<Lobby> { shared_state.new(Lobby {}, Lobby.visit_tables) }
 
+fn Run.assignment(self, sender: Side) -> Assignment {
+  receiver = if sender is :client { @server } else { @client }
+  Assignment { peer: receiver.socket, cuts: @plan.cuts_for(sender) }
+}
+
 fn Hunt.start_if_ready(edit self) {
-  if @stage is :announced and @client is some(client) and @server is some(server) {
-    self = Hunt { stage: :started(Run { client, server, sending: [client.id, server.id] }) }
+  if @stage is :announced(planned) and @client is some(client) and @server is some(server) {
+    self = Hunt {
+      stage: :started(Run { plan: planned, client, server, sending: [client.id, server.id] }),
+    }
   }
 }
 
-fn Hunt.announce(edit self) {
-  @stage = :announced
+fn Hunt.announce(edit self, planned: Plan) {
+  @stage = :announced(planned)
   @start_if_ready()
 }
 
@@ -78,8 +86,8 @@ fn Hunt.status(self, id: Int) -> Status {
   if @client?.id == id or @server?.id == id { return :waiting }
   :started(run) = @stage else return :released
   if run.is_stopped or run.sending.is_empty() { return :released }
-  if id == run.client.id { return :in_run(Assignment { peer: run.server.socket }) }
-  if id == run.server.id { return :in_run(Assignment { peer: run.client.socket }) }
+  if id == run.client.id { return :in_run(run.assignment(:client)) }
+  if id == run.server.id { return :in_run(run.assignment(:server)) }
   :released
 }
 
@@ -108,8 +116,11 @@ fn close_hunt(key: Str) {
   })
 }
 
-pub fn Host.announce_run(self) {
-  shared_state.change(Hunts, (lobby, tx) => lobby.update(edit tx, @key, hunt => hunt.announce()))
+pub fn Host.announce_run(self, planned: Plan) {
+  shared_state.change(
+    Hunts,
+    (lobby, tx) => lobby.update(edit tx, @key, hunt => hunt.announce(planned)),
+  )
 }
 
 pub fn Host.has_run_started(self) -> Bool {

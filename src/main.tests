@@ -41,7 +41,9 @@ test "a bad first line is refused, and closes the connection" with scenarios {
     reply = write_bytes("a", "dance\nhunt\n", 1s)
     expect reply.bytes() == "error unknown command\n"
     expect reply.is_closed()
-    expect send("b", "x".repeat(5000)) == "error the line is too long\n"
+    expect send("b", "replay\n") == "error a recipe needs at least one cut\n"
+    expect send("c", "replay client:1\n").starts_with("error a cut looks like")
+    expect send("d", "x".repeat(5000)) == "error the line is too long\n"
   })
 }
 
@@ -53,6 +55,39 @@ test "a run carries bytes both ways, and its report ends it" with scenarios {
     expect receive("client") == "pong"
     expect send("control", "fail\n") == "broken uncut\n"
     expect is_closed("client") and is_closed("server")
+  })
+}
+
+test "a pause holds back the bytes after its offset, for as long as it says" with scenarios {
+  with_relay(() => {
+    start_run(open("control", "replay client:7:1500ms client:2:700ms"))
+    _ = write_bytes("client", "id=12345\r\n", 1ms)
+    since = checkpoint()
+    expect receive("server") == "id"
+    expect receive("server") == "=1234"
+    expect 700 <= checkpoint().at - since.at < 900
+    expect receive("server") == ""
+    expect receive("server") == "5\r\n"
+    expect 2200 <= checkpoint().at - since.at < 2400
+  })
+}
+
+test "a pause in one direction doesn't hold up the other" with scenarios {
+  with_relay(() => {
+    start_run(open("control", "replay server:0:60000ms"))
+    expect send("server", "held") == ""
+    expect send("client", "free") == ""
+    expect receive("server") == "free"
+  })
+}
+
+test "a close delivers the bytes before its offset, and no more" with scenarios {
+  with_relay(() => {
+    start_run(open("control", "replay client:3:close"))
+    expect send("server", "hello") == ""
+    expect send("client", "abcdef") == "hello"
+    reply = write_bytes("server", "", 1s)
+    expect reply.bytes() == "abc" and reply.is_closed()
   })
 }
 

@@ -1,26 +1,52 @@
 // Carries one direction of a run, from the sender's connection to the receiver's socket.
+//
+// It holds no bytes of its own. Each read stops at the next cut, and is written before the next.
 import net
+import tasks
 import server/listener
+import ./plan { Cut }
 
 const max_chunk_size = 64 << 10
 
-// Why a direction ended. `sender_lost` includes a read that was canceled.
-type Ending = finished | sender_lost | receiver_lost
+// Why a direction ended, other than by a cut.
+type Ending = sender_closed | sender_lost | receiver_lost | stopped
 
-pub fn carry(edit sender: listener.Connection, receiver: net.ConnId) {
-  match deliver(edit sender, receiver) {
-    :finished => Net.shutdown(receiver)
-    :sender_lost => net.reset(receiver)  // A clean close would pass off a part as the whole.
-    :receiver_lost => {}
+// `cuts` has to be in stream order.
+pub fn carry(edit sender: listener.Connection, receiver: net.ConnId, cuts: [Cut]) {
+  deliver(edit sender, receiver, cuts) catch ending {
+    match ending {
+      :sender_closed => {}
+      :sender_lost | :stopped => return net.reset(receiver)  // A part mustn't pass for the whole.
+      :receiver_lost => return
+    }
   }
+
+  Net.shutdown(receiver)
 }
 
-fn deliver(edit sender: listener.Connection, receiver: net.ConnId) -> Ending {
-  loop {
-    bytes = sender.read_some(max_chunk_size) catch reason {
-      return if reason is :closed { :finished } else { :sender_lost }
+// Returns when it reaches a close.
+fn deliver(edit sender: listener.Connection, receiver: net.ConnId, cuts: [Cut]) {
+  var delivered = 0
+  for cut in cuts {
+    while delivered < cut.offset {
+      delivered += forward(edit sender, receiver, min(cut.offset - delivered, max_chunk_size))
     }
 
-    if Net.write(receiver, bytes) is not :sent { return :receiver_lost }
+    match cut.action {
+      :pause(ms) => if tasks.sleep(Duration.from_ms(ms)) is not :woke { fail Ending.stopped }
+      :close => return
+    }
   }
+
+  loop { _ = forward(edit sender, receiver, max_chunk_size) }
+}
+
+// Passes on the next bytes that arrive, and returns how many there were.
+fn forward(edit sender: listener.Connection, receiver: net.ConnId, max_bytes: Int) -> Int {
+  bytes = sender.read_some(max_bytes) catch reason {
+    fail if reason is :closed { Ending.sender_closed } else { Ending.sender_lost }
+  }
+
+  if Net.write(receiver, bytes) is not :sent { fail Ending.receiver_lost }
+  bytes.size
 }

@@ -2,8 +2,10 @@
 import net
 import tasks
 import server/listener
+import ./command
 import ./control
 import ./guest
+import ./plan
 
 const max_line_size = 4096
 
@@ -17,11 +19,11 @@ pub const options: listener.Options = listener.Options {
 pub fn handle_connection(edit connection: listener.Connection) {
   connection.mark_idle()
   line = connection.read_line(max_line_size).utf8_lossy()
-  match line.words().list() {
-    ["hunt"] => control.serve(edit connection)
-    ["client", key] => guest.serve(edit connection, :client, key)
-    ["server", key] => guest.serve(edit connection, :server, key)
-    else => connection.send("error unknown command\n")
+  parsed = command.parse(line) catch bad { return connection.send("error {bad.reason}\n") }
+  match parsed {
+    :hunt => control.serve(edit connection, plan.uncut())
+    :replay(recipe) => control.serve(edit connection, recipe)
+    :join(side, key) => guest.serve(edit connection, side, key)
   }
 }
 

@@ -1,0 +1,111 @@
+// Tries the built relay on real sockets, for what a scene can't do: half-closes and resets.
+import exec
+import net
+import settings
+import tasks
+
+// The three connections of a run.
+type Run { control: net.Conn, client: net.Conn, server: net.Conn }
+
+fn check(holds: Bool, what: Str) {
+  if not holds { panic("expected that {what}") }
+}
+
+// Reads a byte at a time, so that it takes nothing that follows the line.
+fn read_line(socket: net.Conn) -> Text {
+  var line = List<u8>()
+  while not line.ends_with("\n") {
+    check(Net.read(socket, edit line, 1) is :ok(_), "a line arrives")
+  }
+
+  line.utf8_lossy().trim()
+}
+
+fn read_to_end(socket: net.Conn) -> List<u8> {
+  var bytes = List<u8>()
+  while socket.next() is some(chunk) { bytes.extend(chunk) }
+  bytes
+}
+
+fn dial(port: net.Port, greeting: Str) -> net.Conn {
+  socket = net.connect("127.0.0.1", port)
+  socket.add("{greeting}\n")
+  socket
+}
+
+fn start_run(port: net.Port, command: Str) -> Run {
+  control = dial(port, command)
+  key = read_line(control).trim_prefix("key ")
+  client = dial(port, "client {key}")
+  server = dial(port, "server {key}")
+  check(read_line(client) == "go" and read_line(server) == "go", "the run starts")
+  Run { control, client, server }
+}
+
+// The sender goes on with far more than the sockets can buffer, before it reads its answer.
+fn planned_close(port: net.Port, side: Str) {
+  run = start_run(port, "replay {side}:4:close")
+  (sender, receiver) = if side == "client" {
+    (run.client.id(), run.server.id())
+  } else {
+    (run.server.id(), run.client.id())
+  }
+
+  sender.add("abcdef")
+  check(read_to_end(receiver) == "abcd", "a close comes after its prefix")
+  sender.add(List.filled(32 << 20, u8('x')))
+  receiver.add("still here")
+  Net.shutdown(receiver)
+  check(read_to_end(sender) == "still here", "the other direction outlasts a planned close")
+}
+
+fn own_close(port: net.Port) {
+  run = start_run(port, "replay client:2:50ms server:3:50ms")
+  run.client.add("request")
+  Net.shutdown(run.client)
+  check(read_to_end(run.server) == "request", "a sender's close follows its bytes")
+  run.server.add("response")
+  Net.shutdown(run.server)
+  check(read_to_end(run.client) == "response", "the other direction outlasts a sender's close")
+}
+
+// The client's bytes bounce off the closed server while its last words are still held by a pause.
+fn last_words(port: net.Port) {
+  run = start_run(port, "replay server:2:300ms")
+  run.server.add("go")
+  _ = tasks.sleep(50ms)
+  run.server.add("odbye")
+  Net.close(run.server)
+  for _ in 0..3 {
+    _ = tasks.sleep(20ms)
+    run.client.add("hello?")
+  }
+
+  check(read_to_end(run.client) == "goodbye", "a closed server's last words arrive")
+}
+
+fn reset(port: net.Port) {
+  run = start_run(port, "hunt")
+  net.reset(run.server)
+  var bytes = List<u8>()
+  check(Net.read(run.client, edit bytes, 1) is :malformed, "a reset is passed on as a reset")
+}
+
+fn main() {
+  program = Env.get("PROGRAM") else panic("PROGRAM isn't set")
+  port = settings.port("PORT") else panic("PORT isn't set")
+  command = exec.any_program(program, ["--listen", "127.0.0.1:{port}"])
+  :started(relay) = exec.start(command, exec.Start { output: :pipe, error: :inherit })
+    else panic("the relay didn't start")
+  if Exec.stream(relay, :output)?.next() is none { panic("the relay didn't start") }
+
+  tasks.limit_waits(50s, () => {
+    planned_close(port, "client")
+    planned_close(port, "server")
+    own_close(port)
+    last_words(port)
+    reset(port)
+  })
+
+  check(exec.stop(relay, :term, 10s) is :exited(0), "the relay stops cleanly")
+}
