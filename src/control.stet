@@ -1,7 +1,10 @@
 // Serves a hunt's control connection: it announces each run, and reads the client's report of it.
 import server/listener
+import ./command { Job }
+import ./journal { Verdict }
 import ./lobby { Host }
-import ./plan { Plan }
+import ./plan { Plan, uncut }
+import ./search { Finding }
 
 const max_report_size = 64
 const max_report_wait = 1h
@@ -9,22 +12,29 @@ const max_report_wait = 1h
 // A report can overtake the run's last bytes, so those get this long to arrive.
 const grace = 500ms
 
-type Verdict = passed | failed
-
 // The client broke the protocol, which ends its hunt.
 type Misstep = not_a_report | too_early
 
-pub fn serve(edit connection: listener.Connection, plan: Plan) {
+pub fn serve(edit connection: listener.Connection, job: Job) {
   host = lobby.open_hunt()
   connection.send("key {host.key}\n")
-  verdict = run(edit connection, host, plan) catch Misstep(misstep) {
+  finding = do_job(edit connection, host, job) catch Misstep(misstep) {
     return connection.send(match misstep {
       :not_a_report => "error expected pass or fail\n"
       :too_early => "error the client and the server haven't both dialed in\n"
     })
   }
 
-  connection.send(if verdict is :passed { "clean\n" } else { "broken {plan.recipe()}\n" })
+  connection.send("{finding.line()}\n")
+}
+
+fn do_job(edit connection: listener.Connection, host: Host, job: Job) -> Finding {
+  var log = journal.new()
+  match job {
+    :hunt => if run(edit connection, host, uncut()) is :passed { :clean } else { :broken(uncut()) }
+    :replay(recipe, repeats) =>
+      search.confirm(edit log, recipe, repeats, plan => run(edit connection, host, plan))
+  }
 }
 
 fn run(edit connection: listener.Connection, host: Host, plan: Plan) -> Verdict {

@@ -1,6 +1,6 @@
 // These tests run the real main on a simulated network and clock.
 import tasks
-import server/scenarios { checkpoint, close, send_sigterm, write_bytes, write_bytes_until }
+import server/scenarios { checkpoint, close, send_sigterm, wait, write_bytes, write_bytes_until }
 
 fn with_relay(scene: fn()) {
   scenarios.run(main, settings: ["--listen", "127.0.0.1:8090"], scene)
@@ -43,6 +43,7 @@ test "a bad first line is refused, and closes the connection" with scenarios {
     expect reply.is_closed()
     expect send("b", "replay\n") == "error a recipe needs at least one cut\n"
     expect send("c", "replay client:1\n").starts_with("error a cut looks like")
+    expect send("e", "replay repeats=1 client:1:close\n") == "error repeats is from 2 to 100\n"
     expect send("d", "x".repeat(5000)) == "error the line is too long\n"
   })
 }
@@ -88,6 +89,39 @@ test "a close delivers the bytes before its offset, and no more" with scenarios 
     expect send("client", "abcdef") == "hello"
     reply = write_bytes("server", "", 1s)
     expect reply.bytes() == "abc" and reply.is_closed()
+  })
+}
+
+// Hangs up on both of the run's connections, and returns the answer to its report.
+fn report(verdict: Str) -> Text {
+  close("client")
+  close("server")
+  send("control", "{verdict}\n")
+}
+
+test "a replay repeats its recipe, and then tries an uncut run" with scenarios {
+  with_relay(() => {
+    key = open("control", "replay repeats=2 client:1:20ms")
+    start_run(key)
+    expect report("fail") == "run client:1:20ms\n"
+    start_run(key)
+    expect report("fail") == "run uncut\n"
+    start_run(key)
+    reply = write_bytes("control", "pass\n", 1s)
+    expect reply.bytes() == "reliable client:1:20ms\n" and reply.is_closed()
+  })
+}
+
+test "a run's held bytes never reach a server that has dialed in for the next" with scenarios {
+  with_relay(() => {
+    key = open("control", "replay client:2:5000ms")
+    start_run(key)
+    expect send("next server", "server {key}\n") == ""
+    _ = write_bytes("client", "first", 1ms)
+    expect send("control", "fail\n") == "run client:2:5000ms\n"
+    expect send("next client", "client {key}\nsecond") == "go\n"
+    wait(10s)
+    expect receive("next server") == "go\nsecond"
   })
 }
 

@@ -5,7 +5,6 @@ import server/listener
 import ./command
 import ./control
 import ./guest
-import ./plan
 
 const max_line_size = 4096
 
@@ -21,8 +20,7 @@ pub fn handle_connection(edit connection: listener.Connection) {
   line = connection.read_line(max_line_size).utf8_lossy()
   parsed = command.parse(line) catch bad { return connection.send("error {bad.reason}\n") }
   match parsed {
-    :hunt => control.serve(edit connection, plan.uncut())
-    :replay(recipe) => control.serve(edit connection, recipe)
+    :control(job) => control.serve(edit connection, job)
     :join(side, key) => guest.serve(edit connection, side, key)
   }
 }
