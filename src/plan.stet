@@ -24,6 +24,11 @@ pub fn Plan.cuts_for(self, sender: Side) -> List<Cut> {
   @cuts.filter(cut => cut.sender == sender).sorted_by(cut => cut.offset)
 }
 
+// Returns the plan without the cuts from index `start` up to `end`.
+pub fn Plan.without(self, start: Size, end: Size) -> Plan {
+  Plan { cuts: @cuts[..start] + @cuts[end..] }
+}
+
 pub fn Plan.total_pause(self) -> Duration {
   Duration.from_ms(@cuts.sum(cut => if cut.action is :pause(ms) { ms } else { 0 }))
 }

@@ -36,3 +36,68 @@ pub fn confirm<E>(
   if passes == 0 { return :reliable(recipe) }
   if failures == 0 { :clean } else { :flaky(recipe, failures, failures + passes) }
 }
+
+// Removes cuts from a plan that has failed, for as long as it goes on failing. It tries large
+// blocks first, and ends when the plan has passed without each one of its remaining cuts.
+fn narrow<E>(edit journal: Journal, failing: Plan, try_plan: fn(Plan) -> Verdict fails E) -> Plan {
+  var recipe = failing, block = failing.cuts.size.ceil_div(2), at = 0
+  while recipe.cuts.size > 1 {
+    if at >= recipe.cuts.size {
+      if block == 1 { break }
+      block = block.ceil_div(2)
+      at = 0
+    }
+
+    candidate = recipe.without(at, min(at + block, recipe.cuts.size))
+    if still_fails(edit journal, candidate, try_plan) {
+      recipe = candidate
+      at = 0  // A cut that was needed may not be now.
+    } else {
+      at += block
+    }
+  }
+
+  recipe
+}
+
+fn still_fails<E>(
+  edit journal: Journal,
+  plan: Plan,
+  try_plan: fn(Plan) -> Verdict fails E,
+) -> Bool {
+  if plan.is_uncut() or journal.count(plan, :passed) > 0 { return false }
+  journal.run(plan, try_plan) is :failed
+}
+
+// Each confirmation gives a flaky failure one more chance to look reliable by luck.
+const max_suspects = 3
+
+// Tries the plans in order, until one narrows to a reliable recipe. Failing that, it returns the
+// flaky recipe that failed most often.
+pub fn explore<E>(
+  edit journal: Journal,
+  plans: [Plan],
+  repeats: Repeats,
+  try_plan: fn(Plan) -> Verdict fails E,
+) -> Finding {
+  var best: Finding = :clean, most_failures = 0, suspects = 0
+  for plan in plans {
+    if not still_fails(edit journal, plan, try_plan) { continue }
+    recipe = narrow(edit journal, plan, try_plan)
+    finding = confirm(edit journal, recipe, repeats, try_plan)
+    match finding {
+      :reliable(_) => return finding
+      :broken(_) => return :broken(plan)  // Narrowing against a wedged server means nothing.
+      :flaky(_, failures, _) => if failures > most_failures {
+        best = finding
+        most_failures = failures
+      }
+      :clean => panic("a narrowed recipe has failed at least once")
+    }
+
+    suspects += 1
+    if suspects == max_suspects { break }
+  }
+
+  best
+}

@@ -1,4 +1,5 @@
-import ./plan { parse_cut }
+import random
+import ./plan { Cut, parse_cut }
 
 fn plan_of(recipe: Str) -> Plan {
   Plan { cuts: recipe.words().map(word => parse_cut(word) else panic("bad cut {word}")) }
@@ -30,4 +31,88 @@ test "a recipe that passed earlier in the hunt isn't reliable" {
   _ = log.run(recipe, _ => :passed)
   finding = confirm(edit log, recipe, 2, tried => if tried.is_uncut() { :passed } else { :failed })
   expect finding == :flaky(recipe, 2, 3)
+}
+
+fn splits(offsets: [Size]) -> Plan {
+  Plan { cuts: offsets.map(offset => Cut { sender: :client, offset, action: :pause(5) }) }
+}
+
+fn first_splits(count: Size) -> Plan { splits(List.filled_by(count, at => Size(at))) }
+
+fn cuts_at(tried: Plan, offset: Int) -> Bool { tried.cuts.any(cut => cut.offset == offset) }
+
+fn fails_if(is_bug: Bool) -> Verdict {
+  if is_bug { :failed } else { :passed }
+}
+
+test "one guilty cut in sixteen is found in a few runs" {
+  guilty = each(0..16)
+  var log = journal.new()
+  recipe = narrow(edit log, first_splits(16), tried => fails_if(cuts_at(tried, guilty)))
+  expect recipe == splits([guilty])
+  expect log.entries.size <= 8
+}
+
+test "a bug that needs two cuts keeps both" {
+  first = each(0..7)
+  second = each(7..13)
+  var log = journal.new()
+  recipe = narrow(edit log, first_splits(13), tried => {
+    fails_if(cuts_at(tried, first) and cuts_at(tried, second))
+  })
+
+  expect recipe == splits([first, second])
+}
+
+// The bug is any rule at all about which of six cuts are there, so cuts may also mask each other.
+fn is_failing(rule: u64, tried: Plan) -> Bool {
+  subset = tried.cuts.sum(cut => 1 << cut.offset)
+  subset == 63 or (subset != 0 and ((rule >> subset) & 1) == 1)
+}
+
+test "a narrowed recipe fails, and needs every one of its cuts" (seed: u32) {
+  var rng = random.new(seed), log = journal.new()
+  rule = rng.next()
+  recipe = narrow(edit log, first_splits(6), tried => fails_if(is_failing(rule, tried)))
+  expect is_failing(rule, recipe)
+  for needed in recipe.cuts {
+    expect not is_failing(rule, Plan { cuts: recipe.cuts.filter(cut => cut != needed) })
+  }
+}
+
+// Explores three plans, where `is_bug` is given each run's number and plan.
+fn explore_with(is_bug: fn(Int, Plan) -> Bool) -> Text {
+  var log = journal.new(), runs = 0
+  finding = explore(edit log, [splits([1, 2]), splits([3, 4]), splits([5, 6])], 5, tried => {
+    runs += 1
+    fails_if(is_bug(runs, tried))
+  })
+
+  finding.line()
+}
+
+expect explore_with((_, _) => false) == "clean"
+expect explore_with((_, tried) => cuts_at(tried, 4)) == "reliable client:4:5ms"
+
+test "a stray failure doesn't hide a real bug, and alone is only flaky" {
+  expect explore_with((run, tried) => run == 1 or cuts_at(tried, 6)) == "reliable client:6:5ms"
+  expect explore_with((run, _) => run == 1) == "flaky 1/6 client:1:5ms client:2:5ms"
+}
+
+test "a server that stays down is blamed on the plan that first failed" {
+  expect explore_with((run, _) => run >= 2) == "broken client:3:5ms client:4:5ms"
+}
+
+test "a bug that shows half the time is seldom called reliable" {
+  var rng = random.new(1), mistakes = 0
+  plans = List.filled_by(90, at => splits([0, at + 1, at + 100]))
+  for _ in 0..100 {
+    var log = journal.new()
+    finding = explore(edit log, plans, 5, tried => fails_if(cuts_at(tried, 0) and rng.chance(0.5)))
+    expect finding is :reliable(_) | :flaky(_, _, _)
+    if finding is :reliable(_) { mistakes += 1 }
+  }
+
+  // Each of three suspects has one chance in 32.
+  expect mistakes < 20
 }
