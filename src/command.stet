@@ -1,18 +1,19 @@
 // The first line of a connection, which says what the connection is for.
-import ./plan { Cut, Plan, Side }
+import ./plan { Cut, PauseMs, Plan, Side }
+import ./planner { Menu, Tries }
 import ./search { Repeats }
 
 pub type Command = control(Job) | join(side: Side, key: Text)
 
 // What a control connection asks for.
-pub type Job = hunt | replay(recipe: Plan, repeats: Repeats)
+pub type Job = hunt(menu: Menu, repeats: Repeats) | replay(recipe: Plan, repeats: Repeats)
 
 pub data BadCommand { reason: Text }
 
 pub fn parse(line: Str) -> Command fails BadCommand {
   words = line.words().list()
   match words {
-    ["hunt"] => :control(:hunt)
+    ["hunt", ..] => :control(parse_hunt(words[1..]))
     ["replay", ..] => :control(parse_replay(words[1..]))
     ["client", key] => :join(:client, key)
     ["server", key] => :join(:server, key)
@@ -21,6 +22,26 @@ pub fn parse(line: Str) -> Command fails BadCommand {
 }
 
 fn refuse(reason: Str) -> never { fail BadCommand { reason } }
+
+fn parse_hunt(words: [Str]) -> Job {
+  var menu = Menu {}, repeats = search.default_repeats
+  for word in words {
+    (name, rest) = word.cut('=')
+    value = rest else refuse("an option looks like tries=90")
+    match name {
+      "split" => menu.split = parse_pause(value)
+      "stall" => menu.stall = parse_pause(value)
+      "close" => menu.close = parse_switch(value)
+      "tries" => menu.tries = Tries.of(parse_number(value)) else refuse("tries is from 1 to 1000")
+      "seed" => menu.seed = parse_number(value)
+      "repeats" => repeats = parse_repeats(value)
+      else => refuse("the options are split, stall, close, tries, seed and repeats")
+    }
+  }
+
+  if menu.is_empty() { refuse("a hunt needs at least one kind of cut") }
+  :hunt(menu, repeats)
+}
 
 fn parse_replay(words: [Str]) -> Job {
   var cuts = List<Cut>(), repeats = search.default_repeats
@@ -36,6 +57,20 @@ fn parse_replay(words: [Str]) -> Job {
 
   if cuts.is_empty() { refuse("a recipe needs at least one cut") }
   :replay(Plan { cuts }, repeats)
+}
+
+fn parse_pause(value: Str) -> PauseMs? {
+  if value == "off" { return none }
+  ms = plan.parse_pause(value) else refuse("a pause is off, or from 1ms to 600000ms")
+  ms
+}
+
+fn parse_switch(value: Str) -> Bool {
+  match value {
+    "on" => true
+    "off" => false
+    else => refuse("close is on or off")
+  }
 }
 
 fn parse_repeats(value: Str) -> Repeats {

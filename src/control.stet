@@ -2,9 +2,11 @@
 import server/listener
 import ./command { Job }
 import ./journal { Verdict }
-import ./lobby { Host }
+import ./lobby { Host, Order }
 import ./plan { Plan, uncut }
-import ./search { Finding }
+import ./planner { Menu }
+import ./search { Finding, Repeats }
+import ./survey { Spot }
 
 const max_report_size = 64
 const max_report_wait = 1h
@@ -18,29 +20,53 @@ type Misstep = not_a_report | too_early
 pub fn serve(edit connection: listener.Connection, job: Job) {
   host = lobby.open_hunt()
   connection.send("key {host.key}\n")
-  finding = do_job(edit connection, host, job) catch Misstep(misstep) {
-    return connection.send(match misstep {
+  match job {
+    :hunt(menu, repeats) => hunt(edit connection, host, menu, repeats)
+    :replay(recipe, repeats) => replay(edit connection, host, recipe, repeats)
+  } catch Misstep(misstep) {
+    connection.send(match misstep {
       :not_a_report => "error expected pass or fail\n"
       :too_early => "error the client and the server haven't both dialed in\n"
     })
   }
-
-  connection.send("{finding.line()}\n")
 }
 
-fn do_job(edit connection: listener.Connection, host: Host, job: Job) -> Finding {
+fn hunt(edit connection: listener.Connection, host: Host, menu: Menu, repeats: Repeats) {
   var log = journal.new()
-  match job {
-    :hunt => if run(edit connection, host, uncut()) is :passed { :clean } else { :broken(uncut()) }
-    :replay(recipe, repeats) =>
-      search.confirm(edit log, recipe, repeats, plan => run(edit connection, host, plan))
+  verdict =
+    log.run(uncut(), plan => run(edit connection, host, Order { plan, survey_seed: menu.seed }))
+  if verdict is :failed { return send_finding(edit connection, :broken(uncut()), []) }
+
+  spots = host.spots()
+  plans = planner.make_plans(menu, spots)
+  finding =
+    search.explore(edit log, plans, repeats, plan => run(edit connection, host, Order { plan }))
+  send_finding(edit connection, finding, spots)
+}
+
+fn replay(edit connection: listener.Connection, host: Host, recipe: Plan, repeats: Repeats) {
+  var log = journal.new()
+  finding =
+    search.confirm(edit log, recipe, repeats, plan => run(edit connection, host, Order { plan }))
+  send_finding(edit connection, finding, [])
+}
+
+// A reliable recipe is followed by a note on each cut that's at one of `spots`.
+fn send_finding(edit connection: listener.Connection, finding: Finding, spots: [Spot]) {
+  connection.send("{finding.line()}\n")
+  :reliable(recipe) = finding else return
+  for cut in recipe.cuts {
+    if spots.first_where(spot => spot.sender == cut.sender and spot.offset == cut.offset)
+        is some(spot) {
+      connection.send("note {cut.recipe()} is {spot.kind.description}\n")
+    }
   }
 }
 
-fn run(edit connection: listener.Connection, host: Host, plan: Plan) -> Verdict {
-  host.announce_run(plan)
-  connection.send("run {plan.recipe()}\n")
-  connection.idle_timeout = max_report_wait + plan.total_pause()
+fn run(edit connection: listener.Connection, host: Host, order: Order) -> Verdict {
+  host.announce_run(order)
+  connection.send("run {order.plan.recipe()}\n")
+  connection.idle_timeout = max_report_wait + order.plan.total_pause()
   connection.mark_idle()
   verdict: Verdict = match connection.read_line(max_report_size).utf8_lossy() {
     "pass" => :passed

@@ -8,6 +8,7 @@ import server/listener
 import ./lobby { Assignment, Guest }
 import ./plan { Side }
 import ./pump
+import ./survey { Spot }
 
 // A receiver that stops reading may be the very bug that's being hunted.
 const max_write_stall = 1h
@@ -33,8 +34,8 @@ pub fn serve(edit connection: listener.Connection, side: Side, key: Str) {
 
 fn take_part(edit connection: listener.Connection, guest: Guest) {
   assignment = wait_for_run(edit connection, guest) else return
-  tasks.cancel_when(() => relay(edit connection, assignment), () => wait_for_release(guest))
-  guest.finish_sending()
+  spots = tasks.cancel_when(() => relay(edit connection, assignment), () => wait_for_release(guest))
+  guest.finish_sending(spots)
   discard_input(edit connection, guest)
 }
 
@@ -52,12 +53,16 @@ fn wait_for_run(edit connection: listener.Connection, guest: Guest) -> Assignmen
   none
 }
 
-fn relay(edit connection: listener.Connection, assignment: Assignment) {
+// Returns the places where the caller's stream could be cut, if the run is being surveyed.
+fn relay(edit connection: listener.Connection, assignment: Assignment) -> List<Spot> {
+  var survey = assignment.survey
   tasks.idle_write_timeout(max_write_stall, () => {
     if Net.write(assignment.peer, "go\n") is :sent {
-      pump.carry(edit connection, assignment.peer, assignment.cuts)
+      pump.carry(edit connection, assignment.peer, assignment.cuts, edit survey)
     }
   })
+
+  survey.map(done => done.spots()) else []
 }
 
 // Keeps the socket open while the other direction needs it. What the caller still sends is dropped,

@@ -7,6 +7,7 @@ import net
 import shared_state { SharedState, Table, Tx, Visitor }
 import tasks
 import ./plan { Cut, Plan, Side }
+import ./survey { Spot, Survey }
 
 const hunt_changed = tasks.Notify.new()
 
@@ -19,13 +20,17 @@ data Caller { id: Int, socket: net.ConnId }
 
 // `client` and `server` are waiting for a run, which they may do while the last one goes on.
 type Hunt { client: Caller? = none, server: Caller? = none, stage: Stage = :between_runs }
-type Stage = between_runs | announced(Plan) | started(Run)
+type Stage = between_runs | announced(Order) | started(Run)
+
+// A run with a `survey_seed` also looks for places to cut.
+pub data Order { plan: Plan, survey_seed: Int? = none }
 
 type Run {
-  plan: Plan,
+  order: Order,
   client: Caller,
   server: Caller,
   sending: List<Int>,  // the callers whose direction hasn't ended
+  spots: List<Spot> = [],
   is_stopped: Bool = false,
 }
 
@@ -35,7 +40,7 @@ pub type Refusal = no_such_hunt | place_taken
 pub type Status = waiting | in_run(Assignment) | released
 
 // What a guest's task needs to carry its direction.
-pub data Assignment { peer: net.ConnId, cuts: List<Cut> }
+pub data Assignment { peer: net.ConnId, cuts: List<Cut>, survey: Survey? }
 
 fn Lobby.visit_tables(edit self, edit visitor: Visitor) { @hunts.visit(edit visitor) }
 
@@ -43,19 +48,21 @@ pub fn new() -> SharedState<Lobby> { shared_state.new(Lobby {}, Lobby.visit_tabl
 
 fn Run.assignment(self, sender: Side) -> Assignment {
   receiver = if sender is :client { @server } else { @client }
-  Assignment { peer: receiver.socket, cuts: @plan.cuts_for(sender) }
-}
-
-fn Hunt.start_if_ready(edit self) {
-  if @stage is :announced(planned) and @client is some(client) and @server is some(server) {
-    self = Hunt {
-      stage: :started(Run { plan: planned, client, server, sending: [client.id, server.id] }),
-    }
+  Assignment {
+    peer: receiver.socket,
+    cuts: @order.plan.cuts_for(sender),
+    survey: @order.survey_seed.map(seed => Survey(sender, seed)),
   }
 }
 
-fn Hunt.announce(edit self, planned: Plan) {
-  @stage = :announced(planned)
+fn Hunt.start_if_ready(edit self) {
+  if @stage is :announced(order) and @client is some(client) and @server is some(server) {
+    self = Hunt { stage: :started(Run { order, client, server, sending: [client.id, server.id] }) }
+  }
+}
+
+fn Hunt.announce(edit self, order: Order) {
+  @stage = :announced(order)
   @start_if_ready()
 }
 
@@ -66,14 +73,17 @@ fn Hunt.join(edit self, side: Side, caller: Caller) {
   @start_if_ready()
 }
 
-fn Hunt.finish_sending(edit self, id: Int) {
-  if edit @stage is :started(run) { run.sending.retain(sender => sender != id) }
+fn Hunt.finish_sending(edit self, id: Int, spots: [Spot]) {
+  if edit @stage is :started(run) and run.sending.has(id) {
+    run.sending.retain(sender => sender != id)
+    run.spots.extend(spots)
+  }
 }
 
 fn Hunt.leave(edit self, id: Int) {
   if @client?.id == id { @client = none }
   if @server?.id == id { @server = none }
-  @finish_sending(id)
+  @finish_sending(id, [])
 }
 
 fn Hunt.stop_run(edit self) {
@@ -116,10 +126,10 @@ fn close_hunt(key: Str) {
   })
 }
 
-pub fn Host.announce_run(self, planned: Plan) {
+pub fn Host.announce_run(self, order: Order) {
   shared_state.change(
     Hunts,
-    (lobby, tx) => lobby.update(edit tx, @key, hunt => hunt.announce(planned)),
+    (lobby, tx) => lobby.update(edit tx, @key, hunt => hunt.announce(order)),
   )
 }
 
@@ -132,6 +142,15 @@ pub fn Host.end_run(self, grace: Duration) {
   @wait_for_quiet(grace)
   shared_state.change(Hunts, (lobby, tx) => lobby.update(edit tx, @key, hunt => hunt.stop_run()))
   @wait_for_quiet(forever)
+}
+
+// Returns what the last run's survey found, in an order that doesn't depend on which side ended
+// first.
+pub fn Host.spots(self) -> List<Spot> {
+  shared_state.read(Hunts, lobby => {
+    :started(run) = lobby.hunts.at(@key).stage else panic("a run has taken place")
+    run.spots.sorted_by(spot => Int(spot.sender))
+  })
 }
 
 fn Host.wait_for_quiet(self, timeout: Duration) {
@@ -171,9 +190,9 @@ pub fn Guest.status(self) -> Status {
 
 pub fn Guest.is_released(self) -> Bool { @status() is :released }
 
-pub fn Guest.finish_sending(self) {
+pub fn Guest.finish_sending(self, spots: [Spot]) {
   shared_state.change(
     Hunts,
-    (lobby, tx) => lobby.update(edit tx, @key, hunt => hunt.finish_sending(@id)),
+    (lobby, tx) => lobby.update(edit tx, @key, hunt => hunt.finish_sending(@id, spots)),
   )
 }

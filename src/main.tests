@@ -112,6 +112,32 @@ test "a replay repeats its recipe, and then tries an uncut run" with scenarios {
   })
 }
 
+// Plays a whole hunt, and returns its last lines. The client sends one request. The server takes
+// its first read for the whole of it, and `is_fine` says whether that works out.
+fn play_hunt(command: Str, request: Str, is_fine: fn(Text) -> Bool) -> Text {
+  key = open("control", command)
+  loop {
+    expect write_bytes("server", "server {key}\n", 1ms).bytes().is_empty()
+    expect write_bytes("client", "client {key}\n{request}", 1s).bytes() == "go\n"
+    first_read = receive("server").trim_prefix("go\n")
+    answer = report(if is_fine(first_read) { "pass" } else { "fail" })
+    if not answer.starts_with("run ") { return answer }
+  }
+}
+
+test "a hunt finds the one cut that breaks a character" with scenarios {
+  with_relay(() => {
+    expect play_hunt("hunt split=400ms", "café 12\r\n", seen => not seen.contains("\u{fffd}"))
+      == "reliable client:4:400ms\nnote client:4:400ms is inside a multibyte character\n"
+  })
+}
+
+test "a hunt that finds nothing is clean" with scenarios {
+  with_relay(() => {
+    expect play_hunt("hunt tries=6", "hi\n", _ => true) == "clean\n"
+  })
+}
+
 test "a run's held bytes never reach a server that has dialed in for the next" with scenarios {
   with_relay(() => {
     key = open("control", "replay client:2:5000ms")

@@ -5,15 +5,21 @@ import net
 import tasks
 import server/listener
 import ./plan { Cut }
+import ./survey { Survey }
 
 const max_chunk_size = 64 << 10
 
 // Why a direction ended, other than by a cut.
 type Ending = sender_closed | sender_lost | receiver_lost | stopped
 
-// `cuts` has to be in stream order.
-pub fn carry(edit sender: listener.Connection, receiver: net.ConnId, cuts: [Cut]) {
-  deliver(edit sender, receiver, cuts) catch ending {
+// `cuts` has to be in stream order. A survey, if there is one, is shown all that's read.
+pub fn carry(
+  edit sender: listener.Connection,
+  receiver: net.ConnId,
+  cuts: [Cut],
+  edit survey: Survey?,
+) {
+  deliver(edit sender, receiver, cuts, edit survey) catch ending {
     match ending {
       :sender_closed => {}
       :sender_lost | :stopped => return net.reset(receiver)  // A part mustn't pass for the whole.
@@ -25,11 +31,21 @@ pub fn carry(edit sender: listener.Connection, receiver: net.ConnId, cuts: [Cut]
 }
 
 // Returns when it reaches a close.
-fn deliver(edit sender: listener.Connection, receiver: net.ConnId, cuts: [Cut]) {
+fn deliver(
+  edit sender: listener.Connection,
+  receiver: net.ConnId,
+  cuts: [Cut],
+  edit survey: Survey?,
+) {
   var delivered = 0
   for cut in cuts {
     while delivered < cut.offset {
-      delivered += forward(edit sender, receiver, min(cut.offset - delivered, max_chunk_size))
+      delivered += forward(
+        edit sender,
+        receiver,
+        min(cut.offset - delivered, max_chunk_size),
+        edit survey,
+      )
     }
 
     match cut.action {
@@ -38,15 +54,23 @@ fn deliver(edit sender: listener.Connection, receiver: net.ConnId, cuts: [Cut]) 
     }
   }
 
-  loop { _ = forward(edit sender, receiver, max_chunk_size) }
+  loop {
+    _ = forward(edit sender, receiver, max_chunk_size, edit survey)
+  }
 }
 
 // Passes on the next bytes that arrive, and returns how many there were.
-fn forward(edit sender: listener.Connection, receiver: net.ConnId, max_bytes: Int) -> Int {
+fn forward(
+  edit sender: listener.Connection,
+  receiver: net.ConnId,
+  max_bytes: Int,
+  edit survey: Survey?,
+) -> Int {
   bytes = sender.read_some(max_bytes) catch reason {
     fail if reason is :closed { Ending.sender_closed } else { Ending.sender_lost }
   }
 
+  if edit survey is some(kept) { kept.observe(bytes) }
   if Net.write(receiver, bytes) is not :sent { fail Ending.receiver_lost }
   bytes.size
 }
