@@ -1,0 +1,21 @@
+#!/bin/sh
+# Runs the demo against the built relay. Its bug is at byte 8, in the middle of "ê".
+set -e
+demo="$(dirname "$0")/../demo/hunt.py"
+
+mkfifo ready
+"$PROGRAM" --listen "127.0.0.1:$PORT" > ready &
+trap "kill $!" EXIT
+read -r _ < ready
+
+# The splits are longer than usual, so that a busy machine still reads between the pieces.
+python3 "$demo" "$PORT" hunt split=200ms > hunt.txt
+tail -n 2 hunt.txt > found.txt
+diff - found.txt <<END
+reliable client:8:200ms
+note client:8:200ms is inside a multibyte character
+END
+
+test "$(python3 "$demo" "$PORT" replay client:8:200ms | tail -n 1)" = "reliable client:8:200ms"
+test "$(python3 "$demo" "$PORT" replay client:7:200ms | tail -n 1)" = "clean"
+test "$(python3 "$demo" "$PORT" hunt split=off stall=off tries=50 | tail -n 1)" = "clean"
