@@ -1,6 +1,8 @@
-// Tries the built relay on real sockets, for what a scene can't do: half-closes and resets.
+// Tries the built relay on real sockets, for what a scene can't do: half-closes, resets, large
+// streams and many hunts at once.
 import exec
 import net
+import random
 import settings
 import tasks
 
@@ -91,6 +93,77 @@ fn reset(port: net.Port) {
   check(Net.read(run.client, edit bytes, 1) is :malformed, "a reset is passed on as a reset")
 }
 
+const block_size = 1_000_003  // A prime, so that a lost or repeated chunk shifts what follows.
+
+fn send_blocks(socket: net.Conn, block: [u8], count: Int) {
+  for _ in 0..count { socket.add(block) }
+  Net.shutdown(socket)
+}
+
+// Returns how many bytes arrived.
+fn check_blocks(socket: net.Conn, block: [u8]) -> Int {
+  twice = concat([block, block])
+  var size = 0
+  while socket.next() is some(chunk) {
+    check(twice[size % block.size..].starts_with(chunk), "bytes arrive unchanged")
+    size += chunk.size
+  }
+
+  size
+}
+
+// Sends 100 MB each way at once, and returns how much the server and the client received.
+fn exchange_large_streams(port: net.Port, command: Str) -> (Int, Int) {
+  run = start_run(port, command)
+  var rng = random.new(1)
+  request = rng.bytes(block_size)
+  response = rng.bytes(block_size)
+  (_, _, at_server, at_client) = tasks.all(
+    () => send_blocks(run.client, request, 100),
+    () => send_blocks(run.server, response, 100),
+    () => check_blocks(run.server, request),
+    () => check_blocks(run.client, response),
+  )
+  (at_server, at_client)
+}
+
+fn large_streams(port: net.Port) {
+  whole = 100 * block_size
+  check(exchange_large_streams(port, "hunt") == (whole, whole), "a surveyed stream is whole")
+
+  // This recipe nearly fills a line.
+  pauses = List.filled_by(200, at => "client:{at * 65_537}:1ms").join(" ")
+  check(
+    exchange_large_streams(port, "replay {pauses} server:70000001:close") == (whole, 70_000_001),
+    "a cut stream is whole up to its close",
+  )
+}
+
+// Plays a hunt in which the client sends `message`, and fails unless the server gets all of it.
+// Returns the finding.
+fn play_hunt(port: net.Port, message: Str) -> Text {
+  control = dial(port, "hunt split=off stall=off tries=1000")
+  key = read_line(control).trim_prefix("key ")
+  loop {
+    line = read_line(control)
+    if not line.starts_with("run ") { return line }
+    client = dial(port, "client {key}")
+    server = dial(port, "server {key}")
+    check(read_line(client) == "go" and read_line(server) == "go", "the run starts")
+    client.add(message)
+    Net.shutdown(client)
+    received = read_to_end(server)
+    Net.shutdown(server)
+    check(message.bytes.starts_with(received), "a hunt gets only its own bytes")
+    control.add(if received.size == message.size { "pass\n" } else { "fail\n" })
+  }
+}
+
+fn many_hunts(port: net.Port) {
+  findings = tasks.map_index(100, at => play_hunt(port, "{at} is this hunt's number"))
+  check(findings.all(line => line.starts_with("reliable client:")), "each hunt finds a recipe")
+}
+
 fn main() {
   program = Env.get("PROGRAM") else panic("PROGRAM isn't set")
   port = settings.port("PORT") else panic("PORT isn't set")
@@ -105,6 +178,8 @@ fn main() {
     own_close(port)
     last_words(port)
     reset(port)
+    large_streams(port)
+    many_hunts(port)
   })
 
   check(exec.stop(relay, :term, 10s) is :exited(0), "the relay stops cleanly")
