@@ -29,6 +29,10 @@ fn kind_between(before: u8, after: u8) -> Kind {
   if before == 0 or after == 0 { :number } else { :plain }
 }
 
+// A lookup is much faster than those branches, which binary data makes unpredictable.
+const kinds: List<Kind> =
+  List.filled_by(256 * 256, pair => kind_between(u8(pair / 256), u8(pair % 256)))
+
 type Sample { offsets: List<Size> = [], seen: Size = 0 }
 
 fn Sample.offer(edit self, offset: Size, edit rng: random.Rng) {
@@ -53,7 +57,7 @@ pub fn Survey.new(sender: Side, seed: Int) -> Survey {
 pub fn Survey.observe(edit self, bytes: [u8]) {
   for byte in bytes {
     if @last_byte is some(before) {
-      @samples[Int(kind_between(before, byte))].offer(@size, edit @rng)
+      @samples[Int(kinds[Int(before) * 256 + byte])].offer(@size, edit @rng)
     }
 
     @last_byte = byte
