@@ -29,12 +29,13 @@ pub fn serve(edit connection: listener.Connection, side: Side, key: Str) {
   connection.evict_when_full = :never
 
   // Other reasons have a goodbye message, which would be taken for part of the stream.
-  take_part(edit connection, guest) catch _ { fail listener.EndReason.aborted }
+  take_part(edit connection, side, guest) catch _ { fail listener.EndReason.aborted }
 }
 
-fn take_part(edit connection: listener.Connection, guest: Guest) {
+fn take_part(edit connection: listener.Connection, side: Side, guest: Guest) {
   assignment = wait_for_run(edit connection, guest) else return
-  spots = tasks.cancel_when(() => relay(edit connection, assignment), () => wait_for_release(guest))
+  spots =
+    tasks.cancel_when(() => relay(edit connection, side, assignment), () => wait_for_release(guest))
   guest.finish_sending(spots)
   discard_input(edit connection, guest)
 }
@@ -54,11 +55,11 @@ fn wait_for_run(edit connection: listener.Connection, guest: Guest) -> Assignmen
 }
 
 // Returns the places where the caller's stream could be cut, if the run is being surveyed.
-fn relay(edit connection: listener.Connection, assignment: Assignment) -> List<Spot> {
+fn relay(edit connection: listener.Connection, side: Side, assignment: Assignment) -> List<Spot> {
   var survey = assignment.survey
   tasks.idle_write_timeout(max_write_stall, () => {
     if Net.write(assignment.peer, "go\n") is :sent {
-      pump.carry(edit connection, assignment.peer, assignment.cuts, edit survey)
+      pump.carry(edit connection, assignment.peer, assignment.plan.cuts_for(side), edit survey)
     }
   })
 

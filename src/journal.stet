@@ -11,6 +11,8 @@ pub type Journal { pub readonly entries: List<Entry> = [] }
 pub fn new() -> Journal { Journal {} }
 
 pub fn Journal.run<E>(edit self, plan: Plan, try_plan: fn(Plan) -> Verdict fails E) -> Verdict {
+  claim if succeeds { @entries == old @entries + [Entry { plan, verdict: result }] }
+
   verdict = try_plan(plan)
   @entries.push(Entry { plan, verdict })
   verdict

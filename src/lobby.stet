@@ -6,7 +6,7 @@ import codec
 import net
 import shared_state { SharedState, Table, Tx, Visitor }
 import tasks
-import ./plan { Cut, Plan, Side }
+import ./plan { Plan, Side }
 import ./survey { Spot, Survey }
 
 const hunt_changed = tasks.Notify.new()
@@ -40,7 +40,7 @@ pub type Refusal = no_such_hunt | place_taken
 pub type Status = waiting | in_run(Assignment) | released
 
 // What a guest's task needs to carry its direction.
-pub data Assignment { peer: net.ConnId, cuts: List<Cut>, survey: Survey? }
+pub data Assignment { peer: net.ConnId, plan: Plan, survey: Survey? }
 
 fn Lobby.visit_tables(edit self, edit visitor: Visitor) { @hunts.visit(edit visitor) }
 
@@ -50,7 +50,7 @@ fn Run.assignment(self, sender: Side) -> Assignment {
   receiver = if sender is :client { @server } else { @client }
   Assignment {
     peer: receiver.socket,
-    cuts: @order.plan.cuts_for(sender),
+    plan: @order.plan,
     survey: @order.survey_seed.map(seed => Survey(sender, seed)),
   }
 }

@@ -19,8 +19,17 @@ pub fn uncut() -> Plan { Plan {} }
 
 pub fn Plan.is_uncut(self) -> Bool { @cuts.is_empty() }
 
+pub spec fn is_in_stream_order(cuts: [Cut]) -> Bool {
+  every later in 0..cuts.size {
+    every earlier in 0..later { cuts[earlier].offset <= cuts[later].offset }
+  }
+}
+
 // Returns the cuts of one direction, in the order that the stream reaches them.
 pub fn Plan.cuts_for(self, sender: Side) -> List<Cut> {
+  claim is_in_stream_order(result)
+  claim every cut: Cut { result.has(cut) == (@cuts.has(cut) and cut.sender == sender) }
+
   @cuts.filter(cut => cut.sender == sender).sorted_by(cut => cut.offset)
 }
 

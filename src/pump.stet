@@ -4,7 +4,7 @@
 import net
 import tasks
 import server/listener
-import ./plan { Cut }
+import ./plan { Action, Cut, PauseMs, is_in_stream_order }
 import ./survey { Survey }
 
 const max_chunk_size = 64 << 10
@@ -12,14 +12,36 @@ const max_chunk_size = 64 << 10
 // Why a direction ended, other than by a cut.
 type Ending = sender_closed | sender_lost | receiver_lost | stopped
 
-// `cuts` has to be in stream order. A survey, if there is one, is shown all that's read.
+// The receiver's socket, and all that has been handed to it.
+type Outlet { socket: net.ConnId, written: ProofOnly<List<u8>> = proof_only([]) }
+
+fn Outlet.write(edit self, bytes: [u8]) {
+  claim @written == old @written + bytes
+  claim Net.write.calls.size == 1
+  claim before Net.write(socket, sent) { socket == old @socket and sent == bytes }
+  claim if succeeds { Net.write returned :sent }
+
+  @written = proof_only(@written + bytes)
+  if Net.write(@socket, bytes) is not :sent { fail Ending.receiver_lost }
+}
+
+fn Outlet.pause_at(self, offset: Size, ms: PauseMs) {
+  proved require @written.size == offset
+
+  if tasks.sleep(Duration.from_ms(ms)) is not :woke { fail Ending.stopped }
+}
+
+// A survey, if there is one, is shown all that's read.
 pub fn carry(
   edit sender: listener.Connection,
   receiver: net.ConnId,
   cuts: [Cut],
   edit survey: Survey?,
 ) {
-  deliver(edit sender, receiver, cuts, edit survey) catch ending {
+  proved require is_in_stream_order(cuts)
+
+  var outlet = Outlet { socket: receiver }
+  deliver(edit sender, edit outlet, cuts, edit survey) catch ending {
     match ending {
       :sender_closed => {}
       :sender_lost | :stopped => return net.reset(receiver)  // A part mustn't pass for the whole.
@@ -33,36 +55,48 @@ pub fn carry(
 // Returns when it reaches a close.
 fn deliver(
   edit sender: listener.Connection,
-  receiver: net.ConnId,
+  edit outlet: Outlet,
   cuts: [Cut],
   edit survey: Survey?,
 ) {
+  proved require is_in_stream_order(cuts) and outlet.written.is_empty()
+
+  // What's written is exactly what was read, and nothing follows a write that may have left a gap.
+  claim sender.consumed == old sender.consumed + outlet.written
+  claim before Outlet.write(_, _) { Outlet.write never failed }
+  claim never uses Net.write except [Outlet.write, listener.Connection.read_some]
+
+  // It only closes where the plan says to, and never writes past such a place.
+  claim if succeeds {
+    any cut in cuts { cut.action is :close and cut.offset == outlet.written.size }
+  }
+
+  claim every cut in cuts {
+    if cut.action is :close { outlet.written.size <= cut.offset }
+  }
+
   var delivered = 0
   for cut in cuts {
     while delivered < cut.offset {
-      delivered += forward(
-        edit sender,
-        receiver,
-        min(cut.offset - delivered, max_chunk_size),
-        edit survey,
-      )
+      limit = min(cut.offset - delivered, max_chunk_size)
+      delivered += forward(edit sender, edit outlet, limit, edit survey)
     }
 
     match cut.action {
-      :pause(ms) => if tasks.sleep(Duration.from_ms(ms)) is not :woke { fail Ending.stopped }
+      :pause(ms) => outlet.pause_at(cut.offset, ms)
       :close => return
     }
   }
 
   loop {
-    _ = forward(edit sender, receiver, max_chunk_size, edit survey)
+    _ = forward(edit sender, edit outlet, max_chunk_size, edit survey)
   }
 }
 
 // Passes on the next bytes that arrive, and returns how many there were.
 fn forward(
   edit sender: listener.Connection,
-  receiver: net.ConnId,
+  edit outlet: Outlet,
   max_bytes: Int,
   edit survey: Survey?,
 ) -> Int {
@@ -71,6 +105,6 @@ fn forward(
   }
 
   if edit survey is some(kept) { kept.observe(bytes) }
-  if Net.write(receiver, bytes) is not :sent { fail Ending.receiver_lost }
+  outlet.write(bytes)
   bytes.size
 }

@@ -1,5 +1,5 @@
 // Decides which plans to run, and what their verdicts show. `try_plan` makes one run.
-import ./journal { Journal, Verdict }
+import ./journal { Entry, Journal, Verdict }
 import ./plan { Plan, uncut }
 
 pub type Repeats = Int where 2 <= it <= 100
@@ -20,6 +20,22 @@ pub fn Finding.line(self) -> Text {
   }
 }
 
+// The journal ends with `repeats` failures of the recipe in a row, and then an uncut run that
+// passed.
+spec fn bears_out(entries: [Entry], recipe: Plan, repeats: Int) -> Bool {
+  last = entries.size - 1
+  repeats <= last
+    and entries[last].plan.cuts.is_empty()
+    and entries[last].verdict is :passed
+    and every at in last - repeats..last {
+      entries[at].plan == recipe and entries[at].verdict is :failed
+    }
+}
+
+spec fn has_had(entries: [Entry], plan: Plan, verdict: Verdict) -> Bool {
+  any entry in entries { entry.plan == plan and entry.verdict == verdict }
+}
+
 // The uncut run comes last, so that a server which an earlier run has wedged can't make an innocent
 // recipe look reliable.
 pub fn confirm<E>(
@@ -28,6 +44,13 @@ pub fn confirm<E>(
   repeats: Repeats,
   try_plan: fn(Plan) -> Verdict fails E,
 ) -> Finding {
+  claim if succeeds and result is :reliable(found) { found == recipe }
+  claim if succeeds {
+    (result is :reliable(_))
+      == (bears_out(journal.entries, recipe, repeats)
+        and not has_had(journal.entries, recipe, :passed))
+  }
+
   for _ in 0..repeats { _ = journal.run(recipe, try_plan) }
   if journal.run(uncut(), try_plan) is :failed { return :broken(recipe) }
 
@@ -40,6 +63,15 @@ pub fn confirm<E>(
 // Removes cuts from a plan that has failed, for as long as it goes on failing. It tries large
 // blocks first, and ends when the plan has passed without each one of its remaining cuts.
 fn narrow<E>(edit journal: Journal, failing: Plan, try_plan: fn(Plan) -> Verdict fails E) -> Plan {
+  proved require has_had(journal.entries, failing, :failed) and not failing.cuts.is_empty()
+  claim if succeeds {
+    has_had(journal.entries, result, :failed) and not result.cuts.is_empty()
+  }
+
+  claim if succeeds {
+    every cut in result.cuts { failing.cuts.has(cut) }
+  }
+
   var recipe = failing, block = failing.cuts.size.ceil_div(2), at = 0
   while recipe.cuts.size > 1 {
     if at >= recipe.cuts.size {
@@ -80,6 +112,13 @@ pub fn explore<E>(
   repeats: Repeats,
   try_plan: fn(Plan) -> Verdict fails E,
 ) -> Finding {
+  claim if succeeds and result is :reliable(recipe) { bears_out(journal.entries, recipe, repeats) }
+
+  // Nobody is sent off to debug with a recipe that's empty, or has been seen not to work.
+  claim if succeeds and result is :reliable(recipe) {
+    not recipe.cuts.is_empty() and not has_had(journal.entries, recipe, :passed)
+  }
+
   var best: Finding = :clean, most_failures = 0, suspects = 0
   for plan in plans {
     if not still_fails(edit journal, plan, try_plan) { continue }
