@@ -213,6 +213,29 @@ test "callers who dial at once are paired within their own hunts" with scenarios
   })
 }
 
+test "of the servers who dial at once, one gets the place" with scenarios {
+  with_relay(() => {
+    key = open("control", "hunt")
+    replies =
+      simulate(only: [], () => tasks.map_index(3, i => send("server-{i}", "server {key}\n")))
+    refusal = "error a server is already waiting\n"
+    expect replies.sorted() == ["", refusal, refusal]
+
+    expect send("client", "client {key}\nhi") == "go\n"
+    expect receive("server-{replies.find("") else panic("nobody waits")}") == "go\nhi"
+  })
+}
+
+test "a client that never reports loses its hunt after an hour" with scenarios {
+  with_relay(() => {
+    start_run(open("control", "hunt"))
+    wait(59m)
+    expect send("client", "still here") == "" and receive("server") == "still here"
+    wait(2m)
+    expect is_closed("control") and is_closed("client") and is_closed("server")
+  })
+}
+
 test "a shutdown doesn't wait for a hunt" with scenarios {
   with_relay(() => {
     key = open("control", "hunt")
