@@ -16,3 +16,22 @@
 4. A recipe repeats the run that it came from: each cut lands on exactly the byte that it names.
 5. Narrowing only removes cuts, and what it leaves is a plan that really failed.
 6. My bytes and my reports never end up in another run, or in someone else's hunt.
+
+## Other rules that a user would notice
+- A report ends its run. Streams that are still open get half a second more, and are then reset.
+- A report that comes before both sides have dialed in is an error, and ends the hunt.
+- A hunt ends if a report takes more than an hour, beyond the run's pauses.
+- One client and one server may wait for a hunt's next run, and a second of either is refused. One
+  that hangs up without having sent anything gives up its place.
+- Bytes that are sent before `go` are kept, and begin the stream.
+- What a sender sends after its direction was closed is read and dropped.
+- Cuts at the same offset take place in the recipe's order. One that the stream never reaches does
+  nothing.
+- In each direction, a hunt draws on at most 256 places of each kind: the first 128, and a sample of
+  the rest. A zero byte counts as part of a number, since it's usually in a binary one.
+- A plan that has already passed in a hunt isn't tried again, so there may be fewer runs than
+  `tries`. If there's nowhere to make the cuts that were asked for, the hunt is `clean`.
+- A hunt stops at its third flaky recipe, since each further one could look reliable by luck. It
+  reports the one that failed most often.
+- A first line has at most 4096 bytes.
+- Nothing is saved. A shutdown ends every hunt, and resets the runs that are under way.
