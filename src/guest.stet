@@ -30,13 +30,17 @@ pub fn serve(edit connection: listener.Connection, side: Side, key: Str) {
 
   // Other reasons have a goodbye message, which would be taken for part of the stream.
   take_part(edit connection, side, guest) catch _ { fail listener.EndReason.aborted }
+
+  // Returning closes the socket cleanly, which could get in ahead of the other task's reset.
+  if guest.is_receiving() { fail listener.EndReason.aborted }
 }
 
 fn take_part(edit connection: listener.Connection, side: Side, guest: Guest) {
   assignment = wait_for_run(edit connection, guest) else return
+  lobby.start_sending(assignment)
   spots =
     tasks.cancel_when(() => relay(edit connection, side, assignment), () => wait_for_release(guest))
-  guest.finish_sending(spots)
+  guest.finish_sending(assignment, spots)
   discard_input(edit connection, guest)
 }
 
@@ -56,10 +60,13 @@ fn wait_for_run(edit connection: listener.Connection, guest: Guest) -> Assignmen
 
 // Returns the places where the caller's stream could be cut, if the run is being surveyed.
 fn relay(edit connection: listener.Connection, side: Side, assignment: Assignment) -> List<Spot> {
+  receiver = assignment.receiver.socket
+  Net.reset_on_close(receiver)  // Even if the relay is killed, a part mustn't pass for the whole.
+
   var survey = assignment.survey
   tasks.idle_write_timeout(max_write_stall, () => {
-    if Net.write(assignment.peer, "go\n") is :sent {
-      pump.carry(edit connection, assignment.peer, assignment.plan.cuts_for(side), edit survey)
+    if Net.write(receiver, "go\n") is :sent {
+      pump.carry(edit connection, receiver, assignment.plan.cuts_for(side), edit survey)
     }
   })
 

@@ -13,10 +13,15 @@ const hunt_changed = tasks.Notify.new()
 
 pub shared port Hunts = SharedState<Lobby>
 
-// Each hunt belongs to a connection, so the listener's limit on those bounds the table.
-pub type Lobby { hunts: Table<Text, Hunt> = Table(), next_id: Int = 0 }
+// Each row belongs to a connection, so the listener's limit on those bounds the tables.
+pub type Lobby {
+  hunts: Table<Text, Hunt> = Table(),
+  // The callers whose incoming stream has begun and hasn't ended. That may outlast their hunt.
+  receiving: Table<Int, ()> = Table(),
+  next_id: Int = 0,
+}
 
-data Caller { id: Int, socket: net.ConnId }
+pub data Caller { id: Int, socket: net.ConnId }
 
 // `client` and `server` are waiting for a run, which they may do while the last one goes on.
 type Hunt { client: Caller? = none, server: Caller? = none, stage: Stage = :between_runs }
@@ -40,16 +45,19 @@ pub type Refusal = no_such_hunt | place_taken
 pub type Status = waiting | in_run(Assignment) | released
 
 // What a guest's task needs to carry its direction.
-pub data Assignment { peer: net.ConnId, plan: Plan, survey: Survey? }
+pub data Assignment { receiver: Caller, plan: Plan, survey: Survey? }
 
-fn Lobby.visit_tables(edit self, edit visitor: Visitor) { @hunts.visit(edit visitor) }
+fn Lobby.visit_tables(edit self, edit visitor: Visitor) {
+  @hunts.visit(edit visitor)
+  @receiving.visit(edit visitor)
+}
 
 pub fn new() -> SharedState<Lobby> { shared_state.new(Lobby {}, Lobby.visit_tables) }
 
 fn Run.assignment(self, sender: Side) -> Assignment {
   receiver = if sender is :client { @server } else { @client }
   Assignment {
-    peer: receiver.socket,
+    receiver,
     plan: @order.plan,
     survey: @order.survey_seed.map(seed => Survey(sender, seed)),
   }
@@ -175,7 +183,10 @@ pub fn join(key: Str, side: Side, socket: net.ConnId) -> Guest fails Refusal {
 }
 
 fn leave(key: Str, id: Int) {
-  shared_state.change(Hunts, (lobby, tx) => lobby.update(edit tx, key, hunt => hunt.leave(id)))
+  shared_state.change(Hunts, (lobby, tx) => {
+    lobby.receiving.remove(id)
+    lobby.update(edit tx, key, hunt => hunt.leave(id))
+  })
 }
 
 // This is woken whenever the guest's status may have changed.
@@ -190,9 +201,18 @@ pub fn Guest.status(self) -> Status {
 
 pub fn Guest.is_released(self) -> Bool { @status() is :released }
 
-pub fn Guest.finish_sending(self, spots: [Spot]) {
-  shared_state.change(
-    Hunts,
-    (lobby, tx) => lobby.update(edit tx, @key, hunt => hunt.finish_sending(@id, spots)),
-  )
+pub fn Guest.is_receiving(self) -> Bool {
+  shared_state.read(Hunts, lobby => lobby.receiving.has(@id))
+}
+
+pub fn start_sending(assignment: Assignment) {
+  shared_state.change(Hunts, (lobby, _) => lobby.receiving.put(assignment.receiver.id, ()))
+}
+
+// The receiver's socket has to have been shut down or reset by now, unless it's lost.
+pub fn Guest.finish_sending(self, assignment: Assignment, spots: [Spot]) {
+  shared_state.change(Hunts, (lobby, tx) => {
+    lobby.receiving.remove(assignment.receiver.id)
+    lobby.update(edit tx, @key, hunt => hunt.finish_sending(@id, spots))
+  })
 }

@@ -22,7 +22,11 @@ fn Outlet.write(edit self, bytes: [u8]) {
   claim if succeeds { Net.write returned :sent }
 
   @written = proof_only(@written + bytes)
-  if Net.write(@socket, bytes) is not :sent { fail Ending.receiver_lost }
+  match Net.write(@socket, bytes) {
+    :sent => {}
+    :closed => fail Ending.receiver_lost
+    :timed_out | :canceled | :malformed => fail Ending.stopped
+  }
 }
 
 fn Outlet.pause_at(self, offset: Size, ms: PauseMs) {

@@ -44,15 +44,15 @@ fn start_run(port: net.Port, command: Str) -> Run {
   Run { control, client, server }
 }
 
+// Returns the sender's and the receiver's sockets.
+fn Run.direction(self, side: Str) -> (net.ConnId, net.ConnId) {
+  if side == "client" { (@client.id(), @server.id()) } else { (@server.id(), @client.id()) }
+}
+
 // The sender goes on with far more than the sockets can buffer, before it reads its answer.
 fn planned_close(port: net.Port, side: Str) {
   run = start_run(port, "replay {side}:4:close")
-  (sender, receiver) = if side == "client" {
-    (run.client.id(), run.server.id())
-  } else {
-    (run.server.id(), run.client.id())
-  }
-
+  (sender, receiver) = run.direction(side)
   sender.add("abcdef")
   check(read_to_end(receiver) == "abcd", "a close comes after its prefix")
   sender.add(List.filled(32 << 20, u8('x')))
@@ -91,6 +91,45 @@ fn reset(port: net.Port) {
   net.reset(run.server)
   var bytes = List<u8>()
   check(Net.read(run.client, edit bytes, 1) is :malformed, "a reset is passed on as a reset")
+}
+
+type Stop = report | hang_up
+
+// The receiver is already in a read, so it sees a clean end even if a reset comes right behind it.
+fn stopped_run(port: net.Port, side: Str, stop: Stop, is_half_closed: Bool) {
+  run = start_run(port, "replay {side}:1:60000ms")
+  (sender, receiver) = run.direction(side)
+  sender.add("ab")
+  if is_half_closed { Net.shutdown(receiver) }
+  var bytes = List<u8>()
+  check(Net.read(receiver, edit bytes, 2) is :ok(1), "the byte before the pause arrives")
+  match stop {
+    :report => run.control.add("fail\n")
+    :hang_up => Net.shutdown(run.control)
+  }
+
+  check(Net.read(receiver, edit bytes, 1) is :malformed, "a stream that's stopped is reset")
+}
+
+fn stopped_runs(port: net.Port) {
+  for side in ["client", "server"] {
+    for stop in Stop.all {
+      stopped_run(port, side, stop, is_half_closed: false)
+      stopped_run(port, side, stop, is_half_closed: true)
+    }
+  }
+}
+
+// The relay closes the server's socket after two seconds, with much of the request still unsent.
+fn slow_reader(port: net.Port) {
+  run = start_run(port, "hunt")
+  request = List.filled(300_000, u8('x'))
+  run.client.add(request)
+  Net.shutdown(run.client)
+  Net.shutdown(run.server)
+  run.control.add("fail\n")
+  _ = tasks.sleep(3s)
+  check(read_to_end(run.server) == request, "a stream that has ended outlasts its hunt")
 }
 
 const block_size = 1_000_003  // A prime, so that a lost or repeated chunk shifts what follows.
@@ -178,6 +217,8 @@ fn main() {
     own_close(port)
     last_words(port)
     reset(port)
+    stopped_runs(port)
+    slow_reader(port)
     large_streams(port)
     many_hunts(port)
   })

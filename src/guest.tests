@@ -1,0 +1,63 @@
+// Scenes about how a run's streams end.
+import server/scenarios { kill, send_sigterm, wait }
+import ./harness { Heard, Run, listen_to, put, start_run, with_relay }
+
+type Stop = report | bad_report | hang_up | shutdown | crash
+
+fn stop_by(run: Run, stop: Stop) {
+  match stop {
+    :report => put(run.control, "fail\n")
+    :bad_report => put(run.control, "maybe\n")
+    :hang_up => Net.shutdown(run.control)
+    :shutdown => send_sigterm()
+    :crash => kill()
+  }
+}
+
+test "a stream that's stopped with bytes still held is reset" with scenarios {
+  side = each(Side.all)
+  stop = each(Stop.all)
+  is_half_closed = each(false, true)
+  with_relay(() => {
+    run = start_run("replay {side.name}:2:60000ms")
+    (sender, receiver) = run.direction(side)
+    put(sender, "abcdef")
+    if is_half_closed { Net.shutdown(receiver) }
+    expect listen_to(receiver, 1s) == Heard { text: "ab", end: :open }
+
+    (heard, _) = tasks.all(() => listen_to(receiver), () => stop_by(run, stop))
+    expect heard == Heard { text: "", end: :reset }
+  })
+}
+
+test "a stream that ended before the stop stays whole" with scenarios {
+  side = each(Side.all)
+  stop = each(Stop.report, :bad_report, :hang_up, :shutdown)
+  with_relay(() => {
+    run = start_run("hunt")
+    (sender, receiver) = run.direction(side)
+    put(sender, "abcdef")
+    Net.shutdown(sender)
+    wait(1s)
+    stop_by(run, stop)
+    wait(5s)
+    expect listen_to(receiver) == Heard { text: "abcdef", end: :closed }
+    expect listen_to(sender) == Heard { text: "", end: :reset }
+  })
+}
+
+test "a stream that's stopped while its receiver isn't reading is reset" with scenarios {
+  // Some of these fill the receiver's buffer exactly, so that the next write sends nothing.
+  first_size = each(1, 65_535, 65_536)
+  with_relay(() => {
+    run = start_run("hunt")
+    for size in [first_size, 65_536] {
+      put(run.client, "x".repeat(size))
+      wait(1s)
+    }
+
+    stop_by(run, :report)
+    wait(5s)
+    expect listen_to(run.server).end is :reset
+  })
+}
