@@ -61,3 +61,28 @@ test "a stream that's stopped while its receiver isn't reading is reset" with sc
     expect listen_to(run.server).end is :reset
   })
 }
+
+test "bytes get half a second after a report to arrive" with scenarios {
+  with_relay(() => {
+    for (pause, expected) in [
+      (480, Heard { text: "abcdef", end: :closed }),
+      (520, Heard { text: "ab", end: :reset }),
+    ] {
+      run = start_run("replay client:2:{pause}ms")
+      put(run.client, "abcdef")
+      Net.shutdown(run.client)
+      stop_by(run, :report)
+      expect listen_to(run.server) == expected
+    }
+  })
+}
+
+test "the next run doesn't wait out the half second if both streams have ended" with scenarios {
+  with_relay(() => {
+    run = start_run("replay client:2:1ms")
+    Net.shutdown(run.client)
+    Net.shutdown(run.server)
+    stop_by(run, :report)
+    expect listen_to(run.control, 50ms).text == "run client:2:1ms\n"
+  })
+}

@@ -20,6 +20,7 @@ fn Outlet.write(edit self, bytes: [u8]) {
   claim Net.write.calls.size == 1
   claim before Net.write(socket, sent) { socket == old @socket and sent == bytes }
   claim if succeeds { Net.write returned :sent }
+  claim (fails :receiver_lost) == (Net.write returned :closed)
 
   @written = proof_only(@written + bytes)
   match Net.write(@socket, bytes) {
@@ -35,6 +36,13 @@ fn Outlet.pause_at(self, offset: Size, ms: PauseMs) {
   if tasks.sleep(Duration.from_ms(ms)) is not :woke { fail Ending.stopped }
 }
 
+// The stream has reached a planned close, or the end of what its sender had to send.
+spec fn is_complete() -> Bool {
+  deliver returned _ or listener.Connection.read_some failed :closed
+}
+
+spec fn is_receiver_gone() -> Bool { Outlet.write failed :receiver_lost }
+
 // A survey, if there is one, is shown all that's read.
 pub fn carry(
   edit sender: listener.Connection,
@@ -43,6 +51,32 @@ pub fn carry(
   edit survey: Survey?,
 ) {
   proved require is_in_stream_order(cuts)
+
+  // The receiver only sees a clean end if the stream is complete. Any other is reset, unless the
+  // receiver has gone.
+  claim before Net.shutdown(socket) {
+    socket == receiver and is_complete() and Outlet.write never failed
+  }
+
+  claim is_complete() or net.reset(receiver) called or is_receiver_gone()
+
+  // A complete stream is half-closed. Neither socket is closed or reset for that, or because the
+  // receiver has gone, so the other direction can go on using both.
+  claim not is_complete() or Net.shutdown(receiver) called
+  claim before net.reset(socket) {
+    socket == receiver and not is_complete() and not is_receiver_gone()
+  }
+
+  claim never uses network except [
+    listener.Connection.read_some,
+    Net.write,
+    Net.shutdown,
+    net.reset,
+  ]
+
+  // The stream is cut by these cuts, and goes to this receiver alone.
+  claim before deliver(_, _, followed, _) { followed == cuts }
+  claim before Outlet.write(to, _) { to.socket == receiver }
 
   var outlet = Outlet { socket: receiver }
   deliver(edit sender, edit outlet, cuts, edit survey) catch ending {
@@ -78,6 +112,20 @@ fn deliver(
   claim every cut in cuts {
     if cut.action is :close { outlet.written.size <= cut.offset }
   }
+
+  // No byte is written until each pause that comes before it has been made.
+  claim before Outlet.write(to, bytes) {
+    every cut in cuts {
+      if cut.action is :pause(ms) and cut.offset < to.written.size + bytes.size {
+        Outlet.pause_at(offset: cut.offset, ms: ms) returned _
+      }
+    }
+  }
+
+  // It says truly why it ended.
+  claim (fails :sender_closed) == (listener.Connection.read_some failed :closed)
+  claim (fails :receiver_lost) == is_receiver_gone()
+  claim if succeeds or fails :sender_closed { Outlet.write never failed }
 
   var delivered = 0
   for cut in cuts {
