@@ -1,5 +1,6 @@
 // Scenes about how a run's streams end.
 import server/scenarios { kill, send_sigterm, wait }
+import ./plan { Side }
 import ./harness { Heard, Run, listen_to, put, start_run, with_relay }
 
 type Stop = report | bad_report | hang_up | shutdown | crash
@@ -84,5 +85,36 @@ test "the next run doesn't wait out the half second if both streams have ended" 
     Net.shutdown(run.server)
     stop_by(run, :report)
     expect listen_to(run.control, 50ms).text == "run client:2:1ms\n"
+  })
+}
+
+// Where a direction of six bytes is closed. 7 is past its end, and so leaves it open.
+fn close_offset() -> Int { each(0, 3, 6, 7) }
+
+test "each direction works up to its own close, whatever the other has done" with scenarios {
+  first = each(Side.all)
+  second: Side = if first is :client { :server } else { :client }
+  (first_close, second_close) = (close_offset(), close_offset())
+  with_relay(() => {
+    run = start_run("replay {first.name}:{first_close}:close {second.name}:{second_close}:close")
+    for (side, text, offset) in [(first, "abcdef", first_close), (second, "uvwxyz", second_close)] {
+      (sender, receiver) = run.direction(side)
+      put(sender, text)
+      expect listen_to(receiver, 1s)
+        == Heard { text: text.first_bytes(offset), end: if offset <= 6 { :closed } else { :open } }
+    }
+  })
+}
+
+test "a half-closed run stays open for as long as its hunt does" with scenarios {
+  is_planned = each(false, true)
+  with_relay(() => {
+    run = start_run("replay client:{if is_planned { 2 } else { 9 }}:close")
+    put(run.client, "ab")
+    if not is_planned { Net.shutdown(run.client) }
+    expect listen_to(run.server) == Heard { text: "ab", end: :closed }
+    wait(59m)
+    put(run.server, "late")
+    expect listen_to(run.client) == Heard { text: "late", end: :open }
   })
 }

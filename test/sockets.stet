@@ -50,15 +50,25 @@ fn Run.direction(self, side: Str) -> (net.ConnId, net.ConnId) {
 }
 
 // The sender goes on with far more than the sockets can buffer, before it reads its answer.
-fn planned_close(port: net.Port, side: Str) {
-  run = start_run(port, "replay {side}:4:close")
+fn planned_close(port: net.Port, side: Str, offset: Size) {
+  run = start_run(port, "replay {side}:{offset}:close")
   (sender, receiver) = run.direction(side)
   sender.add("abcdef")
-  check(read_to_end(receiver) == "abcd", "a close comes after its prefix")
+  check(read_to_end(receiver) == "abcdef".bytes[..offset], "a close comes after its prefix")
   sender.add(List.filled(32 << 20, u8('x')))
   receiver.add("still here")
   Net.shutdown(receiver)
   check(read_to_end(sender) == "still here", "the other direction outlasts a planned close")
+}
+
+// The second close ends the run while both ends have sent bytes that will never be carried.
+fn close_both(port: net.Port, offset: Size) {
+  run = start_run(port, "replay client:{offset}:close server:{offset}:close")
+  stream = "abcdef".repeat(20_000)
+  run.client.add(stream)
+  check(read_to_end(run.server) == stream.bytes[..offset], "the first close comes after its prefix")
+  run.server.add(stream)
+  check(read_to_end(run.client) == stream.bytes[..offset], "the second close is clean too")
 }
 
 fn own_close(port: net.Port) {
@@ -212,8 +222,12 @@ fn main() {
   if Exec.stream(relay, :output)?.next() is none { panic("the relay didn't start") }
 
   tasks.limit_waits(50s, () => {
-    planned_close(port, "client")
-    planned_close(port, "server")
+    for offset in [0, 4, 6] {
+      planned_close(port, "client", offset)
+      planned_close(port, "server", offset)
+      close_both(port, offset)
+    }
+
     own_close(port)
     last_words(port)
     reset(port)

@@ -1,0 +1,111 @@
+// Plays generated runs through the real main, against a slow model of what a recipe means.
+import net
+import tasks
+import server/scenarios
+import ./harness { End, Run, put, start_run, with_relay }
+import ./plan { Side }
+
+// Offsets and sizes are small, so that cuts often tie, or fall at an end of the stream.
+type Few = Int where 0 <= it <= 4
+type Effect = short_pause | long_pause | close
+data Mark { sender: Side, offset: Few, effect: Effect }
+type Marks = List<Mark> where 1 <= it.size <= 6
+
+// An end sends `early` bytes at once, and `late` ones a second later. It may then shut down.
+data Script { early: Few, late: Few, shuts_down: Bool }
+
+// Time is counted in ticks, which are far longer than the network's delays.
+const tick = 100ms
+const late_tick = 10
+const last_tick = 60
+
+table ticks_held(effect: Effect) -> Int {
+  :short_pause => 1
+  :long_pause  => 7
+  :close       => 0
+}
+
+fn recipe_of(marks: [Mark]) -> Text {
+  words = marks.map(mark => {
+    action = if mark.effect is :close {
+      "close"
+    } else {
+      "{(tick * ticks_held(mark.effect)).ms()}ms"
+    }
+
+    "{mark.sender.name}:{mark.offset}:{action}"
+  })
+
+  words.join(" ")
+}
+
+fn stream_of(sender: Side) -> Str {
+  if sender is :client { "abcdefgh" } else { "stuvwxyz" }
+}
+
+// What a receiver sees, with the tick at which it does.
+type Event = byte(Int, u8) | ended(Int, End)
+
+// Walks one direction a byte at a time. It never looks at the other.
+fn expected_events(sender: Side, script: Script, marks: [Mark]) -> List<Event> {
+  var events = List<Event>(), now = 0
+  size = script.early + script.late
+  for offset in 0..=size {
+    for mark in marks {
+      if mark.sender != sender or mark.offset != offset { continue }
+      if mark.effect is :close { return events + [:ended(now, :closed)] }
+      now += ticks_held(mark.effect)
+    }
+
+    if offset >= script.early { now = max(now, late_tick) }
+    if offset < size { events.push(:byte(now, stream_of(sender)[offset])) }
+  }
+
+  if script.shuts_down { events.push(:ended(now, :closed)) }
+  events
+}
+
+fn act(socket: net.Conn, stream: Str, script: Script) {
+  put(socket, stream[..script.early])
+  _ = tasks.sleep(tick * late_tick)
+  put(socket, stream[script.early..][..script.late])
+  if script.shuts_down { Net.shutdown(socket) }
+}
+
+fn watch(socket: net.Conn) -> List<Event> {
+  start = Clock.monotonic()
+  var events = List<Event>()
+  tasks.limit_waits(tick * last_tick, () => {
+    loop {
+      var bytes = List<u8>()
+      outcome = Net.read(socket, edit bytes, 1)
+      now = (Clock.monotonic() - start + tick / 2).ms() / tick.ms()
+      match outcome {
+        :ok(_) => events.push(:byte(now, bytes[0]))
+        :closed => return events.push(:ended(now, :closed))
+        :malformed => return events.push(:ended(now, :reset))
+        :timed_out | :canceled => return
+      }
+    }
+  })
+
+  events
+}
+
+test "each direction delivers what its own script and cuts say, and on time" (
+  marks: Marks,
+  client: Script,
+  server: Script,
+) with scenarios {
+  with_relay(() => {
+    run = start_run("replay {recipe_of(marks)}")
+    (_, _, at_server, at_client) = tasks.all(
+      () => act(run.client, stream_of(:client), client),
+      () => act(run.server, stream_of(:server), server),
+      () => watch(run.server),
+      () => watch(run.client),
+    )
+    expect at_server == expected_events(:client, client, marks)
+    expect at_client == expected_events(:server, server, marks)
+  })
+}
