@@ -36,6 +36,18 @@ pub fn serve(edit connection: listener.Connection, side: Side, key: Str) {
 }
 
 fn take_part(edit connection: listener.Connection, side: Side, guest: Guest) {
+  // Outside `relay`, it only waits. It doesn't write to a socket, or close one.
+  claim never uses network except [
+    relay,
+    listener.Connection.wait_for,
+    listener.Connection.wait_for_input_or,
+  ]
+
+  // A guest whose own direction has ended stays for the other.
+  claim if succeeds {
+    after relay(_) returned _ { discard_input returned _ }
+  }
+
   assignment = wait_for_run(edit connection, guest) else return
   lobby.start_sending(assignment)
   spots =
@@ -60,18 +72,29 @@ fn wait_for_run(edit connection: listener.Connection, guest: Guest) -> Assignmen
 
 // Returns the places where the caller's stream could be cut, if the run is being surveyed.
 fn relay(edit connection: listener.Connection, side: Side, assignment: Assignment) -> List<Spot> {
+  // The other end gets "go", and then this side's stream with this side's cuts.
+  claim never uses network except [say_go, pump.carry, Net.reset_on_close]
+  claim say_go.calls.size <= 1 and pump.carry.calls.size <= 1
+  claim before pump.carry(_, to, cuts, _) {
+    to == assignment.receiver.socket
+      and say_go(to) returned true
+      and cuts == assignment.plan.cuts_for(side)
+  }
+
   receiver = assignment.receiver.socket
   Net.reset_on_close(receiver)  // Even if the relay is killed, a part mustn't pass for the whole.
 
   var survey = assignment.survey
   tasks.idle_write_timeout(max_write_stall, () => {
-    if Net.write(receiver, "go\n") is :sent {
+    if say_go(receiver) {
       pump.carry(edit connection, receiver, assignment.plan.cuts_for(side), edit survey)
     }
   })
 
   survey.map(done => done.spots()) else []
 }
+
+fn say_go(socket: net.ConnId) -> Bool { Net.write(socket, "go\n") is :sent }
 
 // Keeps the socket open while the other direction needs it. What the caller still sends is dropped,
 // or it could block in a write and never read its answer.

@@ -81,7 +81,26 @@ fn Hunt.join(edit self, side: Side, caller: Caller) {
   @start_if_ready()
 }
 
+// The caller's direction is still being carried.
+spec fn is_sending(hunt: Hunt, id: Int) -> Bool {
+  hunt.stage is :started(run) and not run.is_stopped and run.sending.has(id)
+}
+
+spec fn is_in_run(hunt: Hunt, id: Int) -> Bool {
+  hunt.stage is :started(run) and (id == run.client.id or id == run.server.id)
+}
+
+// One caller's end leaves every other direction going, between the same two callers.
+spec fn spares_others(before: Hunt, after: Hunt, id: Int) -> Bool {
+  every other: Int {
+    (other == id or is_sending(after, other) == is_sending(before, other))
+      and is_in_run(after, other) == is_in_run(before, other)
+  }
+}
+
 fn Hunt.finish_sending(edit self, id: Int, spots: [Spot]) {
+  claim spares_others(old self, self, id) and not is_sending(self, id)
+
   if edit @stage is :started(run) and run.sending.has(id) {
     run.sending.retain(sender => sender != id)
     run.spots.extend(spots)
@@ -89,6 +108,8 @@ fn Hunt.finish_sending(edit self, id: Int, spots: [Spot]) {
 }
 
 fn Hunt.leave(edit self, id: Int) {
+  claim spares_others(old self, self, id)
+
   if @client?.id == id { @client = none }
   if @server?.id == id { @server = none }
   @finish_sending(id, [])
@@ -101,6 +122,11 @@ fn Hunt.stop_run(edit self) {
 fn Hunt.is_quiet(self) -> Bool { @stage is :started(run) and run.sending.is_empty() }
 
 fn Hunt.status(self, id: Int) -> Status {
+  // Neither end of a run is let go while either direction is being carried.
+  claim every sender: Int {
+    if is_in_run(self, id) and is_sending(self, sender) { result is not :released }
+  }
+
   if @client?.id == id or @server?.id == id { return :waiting }
   :started(run) = @stage else return :released
   if run.is_stopped or run.sending.is_empty() { return :released }
