@@ -64,6 +64,21 @@ fn Run.assignment(self, sender: Side) -> Assignment {
 }
 
 fn Hunt.start_if_ready(edit self) {
+  // A run starts as soon as it's announced and both callers are there. It takes them out of their
+  // places, so that neither can be in a second run.
+  claim if old @stage is :announced(order)
+      and old @client is some(client)
+      and old @server is some(server) {
+    @stage is :started(run)
+      and run.order == order
+      and run.client == client
+      and run.server == server
+      and @client is none
+      and @server is none
+  } else {
+    identical(self, old self)
+  }
+
   if @stage is :announced(order) and @client is some(client) and @server is some(server) {
     self = Hunt { stage: :started(Run { order, client, server, sending: [client.id, server.id] }) }
   }
@@ -75,6 +90,11 @@ fn Hunt.announce(edit self, order: Order) {
 }
 
 fn Hunt.join(edit self, side: Side, caller: Caller) {
+  // Nobody loses their place to a newcomer, and a run that's under way never gains one.
+  claim succeeds == if side is :client { old @client is none } else { old @server is none }
+  claim if fails { identical(self, old self) }
+  claim if old @stage is :started(_) { identical(@stage, old @stage) }
+
   edit place = if side is :client { @client } else { @server }
   if place is not none { fail Refusal.place_taken }
   place = caller
@@ -127,6 +147,14 @@ fn Hunt.status(self, id: Int) -> Status {
     if is_in_run(self, id) and is_sending(self, sender) { result is not :released }
   }
 
+  // A caller is only ever told to send to the other end of its own run, by that run's plan.
+  claim if result is :in_run(assignment) {
+    @stage is :started(run)
+      and assignment.plan == run.order.plan
+      and ((id == run.client.id and assignment.receiver == run.server)
+        or (id == run.server.id and assignment.receiver == run.client))
+  }
+
   if @client?.id == id or @server?.id == id { return :waiting }
   :started(run) = @stage else return :released
   if run.is_stopped or run.sending.is_empty() { return :released }
@@ -137,8 +165,28 @@ fn Hunt.status(self, id: Int) -> Status {
 
 fn changes_to(key: Str) -> tasks.Notify { hunt_changed.derive_from_text(key) }
 
+spec fn spares_other_hunts(before: Lobby, after: Lobby, key: Str) -> Bool {
+  every other: Text {
+    other == key or identical(after.hunts.get(other), before.hunts.get(other))
+  }
+}
+
+fn Lobby.admit(edit self, key: Str, side: Side, socket: net.ConnId) -> Int {
+  claim spares_other_hunts(old self, self, key)
+
+  // Without a hunt's exact key, a caller gets the same refusal whatever hunts there are.
+  claim (fails :no_such_hunt) == not (old @hunts).has(key)
+
+  @next_id += 1
+  edit hunt = @hunts.get_to_edit(key) else fail Refusal.no_such_hunt
+  hunt.join(side, Caller { id: @next_id, socket })
+  @next_id
+}
+
 // Does nothing if the hunt is over.
 fn Lobby.update(edit self, edit tx: Tx, key: Str, change: fn(edit Hunt)) {
+  claim spares_other_hunts(old self, self, key)
+
   edit hunt = @hunts.get_to_edit(key) else return
   change(edit hunt)
   tx.wake_all(changes_to(key))
@@ -197,12 +245,8 @@ pub unique type Guest { key: Text, id: Int } cleanup leave(key, id)
 
 pub fn join(key: Str, side: Side, socket: net.ConnId) -> Guest fails Refusal {
   id = shared_state.change(Hunts, (lobby, tx) => {
-    lobby.next_id += 1
-    caller = Caller { id: lobby.next_id, socket }
-    edit hunt = lobby.hunts.get_to_edit(key) else fail Refusal.no_such_hunt
-    hunt.join(side, caller)
     tx.wake_all(changes_to(key))
-    caller.id
+    lobby.admit(key, side, socket)
   })
 
   Guest { key, id }

@@ -259,3 +259,40 @@ test "a shutdown doesn't wait for a run that's half closed" with scenarios {
     expect checkpoint().at - since.at < 1000
   })
 }
+
+// Returns what a stranger is told for each of some wrong keys, most of them close to `key`.
+fn replies_to_guesses(key: Str) -> List<Text> {
+  guesses = ["guess", "0".repeat(32), key.first_bytes(31), "{key}0", "{key.first_bytes(31)}g"]
+  ["client", "server"].flat_map(side => guesses.map(guess => {
+    reply = send("stranger", "{side} {guess}\n")
+    close("stranger")
+    reply
+  }))
+}
+
+test "a stranger learns nothing of a hunt, and its key isn't logged" with scenarios {
+  with_relay(() => {
+    since = checkpoint()
+    without_hunt = replies_to_guesses("a".repeat(32))
+    expect without_hunt.all(reply => reply == "error no such hunt\n")
+
+    key = open("control", "hunt")
+    expect replies_to_guesses(key) == without_hunt
+    start_run(key)
+    expect send("next", "server {key}\n") == ""
+    expect replies_to_guesses(key) == without_hunt
+    expect send("control", "fail\n") == "broken uncut\n"
+    expect since.places_reached(key).is_empty()
+  })
+}
+
+test "a report only counts in its own hunt" with scenarios {
+  with_relay(() => {
+    other = open("other", "hunt")
+    start_run(open("control", "hunt"))
+    expect report("fail") == "broken uncut\n"
+    expect receive("other") == ""
+    start_run(other)
+    expect send("other", "pass\n").starts_with("run ")
+  })
+}

@@ -142,6 +142,21 @@ fn slow_reader(port: net.Port) {
   check(read_to_end(run.server) == request, "a stream that has ended outlasts its hunt")
 }
 
+// The server's socket is closed while bytes are held for it, and the system reuses its number.
+fn held_for_lost_server(port: net.Port) {
+  run = start_run(port, "replay client:1:500ms")
+  run.client.add("\nprivate")
+  check(read_line(run.server) == "", "the byte before the pause arrives")
+  net.reset(run.server)
+  _ = tasks.sleep(100ms)
+  other = start_run(port, "hunt")
+  _ = tasks.sleep(600ms)
+  check(read_line(other.control) == "run uncut", "the other hunt goes on")
+  for socket in [other.control.id(), other.client.id(), other.server.id()] {
+    check(Net.peek(socket) is :quiet, "held bytes never reach another hunt")
+  }
+}
+
 const block_size = 1_000_003  // A prime, so that a lost or repeated chunk shifts what follows.
 
 fn send_blocks(socket: net.Conn, block: [u8], count: Int) {
@@ -233,6 +248,7 @@ fn main() {
     reset(port)
     stopped_runs(port)
     slow_reader(port)
+    held_for_lost_server(port)
     large_streams(port)
     many_hunts(port)
   })
