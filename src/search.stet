@@ -36,6 +36,33 @@ spec fn has_had(entries: [Entry], plan: Plan, verdict: Verdict) -> Bool {
   any entry in entries { entry.plan == plan and entry.verdict == verdict }
 }
 
+spec fn times(entries: [Entry], plan: Plan, verdict: Verdict) -> Int {
+  entries.count(entry => entry.plan == plan and entry.verdict == verdict)
+}
+
+// What each finding tells its reader about the runs.
+pub spec fn is_true_of(finding: Finding, entries: [Entry], repeats: Int) -> Bool {
+  match finding {
+    :reliable(recipe) =>
+      bears_out(entries, recipe, repeats) and not has_had(entries, recipe, :passed)
+    :flaky(recipe, failures, runs) => 0 < failures < runs
+      and failures == times(entries, recipe, :failed)
+      and runs == failures + times(entries, recipe, :passed)
+    :broken(_) =>
+      entries.last() is some(last) and last.plan.cuts.is_empty() and last.verdict is :failed
+    :clean => all_passed(entries)
+  }
+}
+
+pub spec fn all_passed(entries: [Entry]) -> Bool {
+  every entry in entries { entry.verdict is :passed }
+}
+
+spec fn was_not_run(plan: Plan, before: [Entry], after: [Entry]) -> Bool {
+  times(after, plan, :passed) == times(before, plan, :passed)
+    and times(after, plan, :failed) == times(before, plan, :failed)
+}
+
 // The uncut run comes last, so that a server which an earlier run has wedged can't make an innocent
 // recipe look reliable.
 pub fn confirm<E>(
@@ -49,6 +76,16 @@ pub fn confirm<E>(
     (result is :reliable(_))
       == (bears_out(journal.entries, recipe, repeats)
         and not has_had(journal.entries, recipe, :passed))
+  }
+
+  claim if succeeds and (result is not :clean or all_passed(old journal.entries)) {
+    is_true_of(result, journal.entries, repeats)
+  }
+
+  claim every other: Plan {
+    if succeeds and other != recipe and not other.cuts.is_empty() {
+      was_not_run(other, old journal.entries, journal.entries)
+    }
   }
 
   for _ in 0..repeats { _ = journal.run(recipe, try_plan) }
@@ -70,6 +107,14 @@ fn narrow<E>(edit journal: Journal, failing: Plan, try_plan: fn(Plan) -> Verdict
 
   claim if succeeds {
     every cut in result.cuts { failing.cuts.has(cut) }
+  }
+
+  // A plan that has passed is neither run again nor returned.
+  claim every plan: Plan {
+    if succeeds and times(old journal.entries, plan, :passed) > 0 {
+      was_not_run(plan, old journal.entries, journal.entries)
+        and (result != plan or failing == plan)
+    }
   }
 
   var recipe = failing, block = failing.cuts.size.ceil_div(2), at = 0
@@ -97,6 +142,19 @@ fn still_fails<E>(
   plan: Plan,
   try_plan: fn(Plan) -> Verdict fails E,
 ) -> Bool {
+  claim if succeeds and result {
+    not plan.cuts.is_empty()
+      and times(old journal.entries, plan, :passed) == 0
+      and journal.entries == old journal.entries + [Entry { plan, verdict: :failed }]
+      and has_had(journal.entries, plan, :failed)
+  }
+
+  claim every other: Plan {
+    if succeeds and times(old journal.entries, other, :passed) > 0 {
+      was_not_run(other, old journal.entries, journal.entries)
+    }
+  }
+
   if plan.is_uncut() or journal.count(plan, :passed) > 0 { return false }
   journal.run(plan, try_plan) is :failed
 }
@@ -119,11 +177,40 @@ pub fn explore<E>(
     not recipe.cuts.is_empty() and not has_had(journal.entries, recipe, :passed)
   }
 
+  claim if succeeds and all_passed(old journal.entries) {
+    is_true_of(result, journal.entries, repeats)
+  }
+
+  // No other flaky recipe failed more often than the one that's reported.
+  claim if succeeds and result is :flaky(_, most, _) {
+    every confirm(_, _, _, _) returned finding {
+      if finding is :flaky(_, failures, _) { failures <= most }
+    }
+  }
+
   var best: Finding = :clean, most_failures = 0, suspects = 0
   for plan in plans {
+    invariant (best is :clean and most_failures == 0)
+      or (best is :flaky(kept, failures, _)
+        and failures == most_failures
+        and not kept.cuts.is_empty())
+    invariant if all_passed(old journal.entries) { is_true_of(best, journal.entries, repeats) }
+    invariant every confirm(_, _, _, _) returned finding {
+      if finding is :flaky(_, failures, _) { failures <= most_failures }
+    }
+
+    spec earlier = journal.entries
     if not still_fails(edit journal, plan, try_plan) { continue }
     recipe = narrow(edit journal, plan, try_plan)
+    prove if best is :flaky(kept, _, _) and times(earlier, kept, :passed) > 0 {
+      kept != recipe and was_not_run(kept, earlier, journal.entries)
+    }
+
     finding = confirm(edit journal, recipe, repeats, try_plan)
+    prove if best is :flaky(kept, _, _) and times(earlier, kept, :passed) > 0 {
+      was_not_run(kept, earlier, journal.entries)
+    }
+
     match finding {
       :reliable(_) => return finding
       :broken(_) => return :broken(plan)  // Narrowing against a wedged server means nothing.

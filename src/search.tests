@@ -45,20 +45,26 @@ fn fails_if(is_bug: Bool) -> Verdict {
   if is_bug { :failed } else { :passed }
 }
 
+// Runs a plan that fails, and narrows it.
+fn fail_and_narrow(edit log: Journal, failing: Plan, is_bug: fn(Plan) -> Bool) -> Plan {
+  expect log.run(failing, tried => fails_if(is_bug(tried))) is :failed
+  narrow(edit log, failing, tried => fails_if(is_bug(tried)))
+}
+
 test "one guilty cut in sixteen is found in a few runs" {
   guilty = each(0..16)
   var log = journal.new()
-  recipe = narrow(edit log, first_splits(16), tried => fails_if(cuts_at(tried, guilty)))
+  recipe = fail_and_narrow(edit log, first_splits(16), tried => cuts_at(tried, guilty))
   expect recipe == splits([guilty])
-  expect log.entries.size <= 8
+  expect log.entries[1..].size <= 8
 }
 
 test "a bug that needs two cuts keeps both" {
   first = each(0..7)
   second = each(7..13)
   var log = journal.new()
-  recipe = narrow(edit log, first_splits(13), tried => {
-    fails_if(cuts_at(tried, first) and cuts_at(tried, second))
+  recipe = fail_and_narrow(edit log, first_splits(13), tried => {
+    cuts_at(tried, first) and cuts_at(tried, second)
   })
 
   expect recipe == splits([first, second])
@@ -73,7 +79,7 @@ fn is_failing(rule: u64, tried: Plan) -> Bool {
 test "a narrowed recipe fails, and needs every one of its cuts" (seed: u32) {
   var rng = random.new(seed), log = journal.new()
   rule = rng.next()
-  recipe = narrow(edit log, first_splits(6), tried => fails_if(is_failing(rule, tried)))
+  recipe = fail_and_narrow(edit log, first_splits(6), tried => is_failing(rule, tried))
   expect is_failing(rule, recipe)
   for needed in recipe.cuts {
     expect not is_failing(rule, Plan { cuts: recipe.cuts.filter(cut => cut != needed) })
@@ -97,6 +103,27 @@ expect explore_with((_, tried) => cuts_at(tried, 4)) == "reliable client:4:5ms"
 test "a stray failure doesn't hide a real bug, and alone is only flaky" {
   expect explore_with((run, tried) => run == 1 or cuts_at(tried, 6)) == "reliable client:6:5ms"
   expect explore_with((run, _) => run == 1) == "flaky 1/6 client:1:5ms client:2:5ms"
+}
+
+// Hunts through plans of one cut each. A plan fails in its first so many runs, and then passes.
+fn explore_flaky(failures: [Int]) -> Text {
+  var log = journal.new(), left = copy failures
+  plans = List.filled_by(failures.size, at => splits([at]))
+  finding = explore(edit log, plans, 5, tried => {
+    [cut] = tried.cuts else return :passed
+    left[cut.offset] -= 1
+    fails_if(left[cut.offset] >= 0)
+  })
+
+  finding.line()
+}
+
+test "the flaky recipe that failed most often is reported, of the first three" {
+  expect explore_flaky([4, 2, 3]) == "flaky 4/6 client:0:5ms"
+  expect explore_flaky([2, 4, 3]) == "flaky 4/6 client:1:5ms"
+  expect explore_flaky([2, 0, 3, 4, 5]) == "flaky 4/6 client:3:5ms"
+  expect explore_flaky([1, 1, 6]) == "reliable client:2:5ms"
+  expect explore_flaky([1, 1, 2, 6]) == "flaky 2/6 client:2:5ms"
 }
 
 test "a server that stays down is blamed on the plan that first failed" {
