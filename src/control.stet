@@ -1,11 +1,11 @@
 // Serves a hunt's control connection: it announces each run, and reads the client's report of it.
 import server/listener
 import ./command { Job }
-import ./journal { Verdict }
+import ./journal { Entry, Journal, Verdict }
 import ./lobby { Host, Order }
 import ./plan { Plan, uncut }
 import ./planner { Menu }
-import ./search { Finding, Repeats }
+import ./search { Finding, Repeats, is_true_of }
 import ./survey { Spot }
 
 const max_report_size = 64
@@ -17,12 +17,20 @@ const grace = 500ms
 // The client broke the protocol, which ends its hunt.
 type Misstep = not_a_report | too_early
 
+// A hunt as its client sees it. `runs` has each plan that it was told of, with its report.
+type Session { host: Host, runs: ProofOnly<List<Entry>> = proof_only([]) }
+
 pub fn serve(edit connection: listener.Connection, job: Job) {
-  host = lobby.open_hunt()
-  connection.send("key {host.key}\n")
+  // The client gets the job that it asked for, and a finding from nothing else.
+  claim before Session.hunt(_, _, menu, repeats) { job == :hunt(menu, repeats) }
+  claim before Session.replay(_, _, recipe, repeats) { job == :replay(recipe, repeats) }
+  claim never uses Session.send_finding except [Session.hunt, Session.replay]
+
+  var session = Session { host: lobby.open_hunt() }
+  connection.send("key {session.host.key}\n")
   match job {
-    :hunt(menu, repeats) => hunt(edit connection, host, menu, repeats)
-    :replay(recipe, repeats) => replay(edit connection, host, recipe, repeats)
+    :hunt(menu, repeats) => session.hunt(edit connection, menu, repeats)
+    :replay(recipe, repeats) => session.replay(edit connection, recipe, repeats)
   } catch Misstep(misstep) {
     connection.send(match misstep {
       :not_a_report => "error expected pass or fail\n"
@@ -31,28 +39,76 @@ pub fn serve(edit connection: listener.Connection, job: Job) {
   }
 }
 
-fn hunt(edit connection: listener.Connection, host: Host, menu: Menu, repeats: Repeats) {
-  var log = journal.new()
-  verdict =
-    log.run(uncut(), plan => run(edit connection, host, Order { plan, survey_seed: menu.seed }))
-  if verdict is :failed { return send_finding(edit connection, :broken(uncut()), []) }
+fn Session.hunt(edit self, edit connection: listener.Connection, menu: Menu, repeats: Repeats) {
+  proved require @runs.is_empty()
+  claim never uses network except [Session.run, Session.send_finding]
 
-  spots = host.spots()
+  // The finding is true of what the client saw and said, for the repeats that it asked for.
+  claim before Session.send_finding(session, _, finding, _) {
+    is_true_of(finding, session.runs, repeats)
+  }
+
+  claim before planner.make_plans(used, _) { used == menu }
+
+  var log = journal.new()
+  verdict = log.run(uncut(), plan => @run(edit connection, Order { plan, survey_seed: menu.seed }))
+  prove @runs == [Entry { plan: uncut(), verdict }]
+  if verdict is :failed { return @send_finding(edit connection, :broken(uncut()), []) }
+
+  spots = @host.spots()
   plans = planner.make_plans(menu, spots)
-  finding =
-    search.explore(edit log, plans, repeats, plan => run(edit connection, host, Order { plan }))
-  send_finding(edit connection, finding, spots)
+  finding = @explore(edit connection, edit log, plans, repeats)
+  @send_finding(edit connection, finding, spots)
 }
 
-fn replay(edit connection: listener.Connection, host: Host, recipe: Plan, repeats: Repeats) {
+fn Session.explore(
+  edit self,
+  edit connection: listener.Connection,
+  edit log: Journal,
+  plans: [Plan],
+  repeats: Repeats,
+) -> Finding {
+  proved require log.entries == @runs and search.all_passed(log.entries)
+  claim if succeeds { log.entries == @runs }
+  claim if succeeds { is_true_of(result, log.entries, repeats) }
+
+  search.explore(edit log, plans, repeats, plan => {
+    invariant log.entries == @runs
+
+    @run(edit connection, Order { plan })
+  })
+}
+
+fn Session.replay(edit self, edit connection: listener.Connection, recipe: Plan, repeats: Repeats) {
+  proved require @runs.is_empty()
+  claim never uses network except [Session.run, Session.send_finding]
+
+  // The finding is true of what the client saw and said, for the repeats that it asked for.
+  claim before Session.send_finding(session, _, finding, _) {
+    is_true_of(finding, session.runs, repeats)
+  }
+
   var log = journal.new()
-  finding =
-    search.confirm(edit log, recipe, repeats, plan => run(edit connection, host, Order { plan }))
-  send_finding(edit connection, finding, [])
+  finding = search.confirm(edit log, recipe, repeats, plan => {
+    invariant log.entries == @runs
+
+    @run(edit connection, Order { plan })
+  })
+
+  @send_finding(edit connection, finding, [])
 }
 
 // A reliable recipe is followed by a note on each cut that's at one of `spots`.
-fn send_finding(edit connection: listener.Connection, finding: Finding, spots: [Spot]) {
+fn Session.send_finding(
+  self,
+  edit connection: listener.Connection,
+  finding: Finding,
+  spots: [Spot],
+) {
+  claim before listener.Connection.send(_, line) {
+    listener.Connection.send called or line == "{finding.line()}\n"
+  }
+
   connection.send("{finding.line()}\n")
   :reliable(recipe) = finding else return
   for cut in recipe.cuts {
@@ -63,8 +119,29 @@ fn send_finding(edit connection: listener.Connection, finding: Finding, spots: [
   }
 }
 
-fn run(edit connection: listener.Connection, host: Host, order: Order) -> Verdict {
-  host.announce_run(order)
+fn Session.run(edit self, edit connection: listener.Connection, order: Order) -> Verdict {
+  claim if succeeds {
+    @runs == old @runs + [Entry { plan: order.plan, verdict: result }]
+  }
+
+  // The guests are given the plan that the client is told of, once.
+  claim before Host.announce_run(_, announced) { announced == order }
+  claim before listener.Connection.send(_, line) { line == "run {order.plan.recipe()}\n" }
+  claim if succeeds {
+    Host.announce_run.calls.size == 1 and listener.Connection.send.calls.size == 1
+  }
+
+  // The verdict is the client's next line, and the run did take place.
+  claim if succeeds {
+    listener.Connection.read_line.calls.size == 1
+      and any listener.Connection.read_line(_, _) returned line {
+        line.utf8_lossy() == if result is :failed { "fail" } else { "pass" }
+      }
+  }
+
+  claim if succeeds { Host.has_run_started returned true }
+
+  @host.announce_run(order)
   connection.send("run {order.plan.recipe()}\n")
   connection.idle_timeout = max_report_wait + order.plan.total_pause()
   connection.mark_idle()
@@ -75,7 +152,8 @@ fn run(edit connection: listener.Connection, host: Host, order: Order) -> Verdic
   }
 
   // A run that never took place says nothing about its plan.
-  if not host.has_run_started() { fail Misstep.too_early }
-  host.end_run(grace)
+  if not @host.has_run_started() { fail Misstep.too_early }
+  @host.end_run(grace)
+  @runs = proof_only(@runs + [Entry { plan: order.plan, verdict }])
   verdict
 }

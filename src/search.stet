@@ -88,7 +88,15 @@ pub fn confirm<E>(
     }
   }
 
-  for _ in 0..repeats { _ = journal.run(recipe, try_plan) }
+  spec start = journal.entries.size
+  for done in 0..repeats {
+    invariant journal.entries.size == start + done
+      and journal.entries[..start] == old journal.entries
+    invariant every at in start..start + done { journal.entries[at].plan == recipe }
+
+    _ = journal.run(recipe, try_plan)
+  }
+
   if journal.run(uncut(), try_plan) is :failed { return :broken(recipe) }
 
   failures = journal.count(recipe, :failed)
