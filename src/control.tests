@@ -1,0 +1,128 @@
+// Scenes that play whole hunts, and hold what the relay says against what the client saw and said.
+import net
+import server/scenarios { wait }
+import ./harness { Heard, dial, listen_to, put, read_line, start_run, with_relay }
+import ./survey { Survey }
+
+data Report { recipe: Text, has_failed: Bool }
+
+// `closing_lines` are the finding and its notes.
+data Transcript { reports: List<Report>, closing_lines: List<Text> }
+
+fn exchange(key: Str, request: Str, response: Str) {
+  client = dial("client {key}")
+  server = dial("server {key}")
+  expect read_line(client) == "go" and read_line(server) == "go"
+  put(client, request)
+  put(server, response)
+  Net.shutdown(client)
+  Net.shutdown(server)
+  expect request.starts_with(listen_to(server).text)
+  expect response.starts_with(listen_to(client).text)
+}
+
+// `is_failure` is given each run's number, from 0, and its recipe.
+fn play(command: Str, request: Str, response: Str, is_failure: fn(Int, Str) -> Bool) -> Transcript {
+  control = dial(command)
+  key: Text = read_line(control).trim_prefix("key ")
+  var reports = List<Report>()
+  loop {
+    line = read_line(control)
+    recipe = line.strip_prefix("run ") else return Transcript {
+      reports,
+      closing_lines: "{line}\n{listen_to(control).text}".lines().map(part => "{part}"),
+    }
+
+    exchange(key, request, response)
+    has_failed = is_failure(reports.size, recipe)
+    reports.push(Report { recipe, has_failed })
+    put(control, if has_failed { "fail\n" } else { "pass\n" })
+  }
+}
+
+// Follows README.md's table of findings, and uses none of the relay's code.
+fn audit(transcript: Transcript, repeats: Int) {
+  reports = transcript.reports
+  (kind, rest) = transcript.closing_lines[0].cut(' ')
+  match kind {
+    "reliable" => {
+      recipe = rest else panic("a recipe follows")
+      failures = List.filled(repeats, Report { recipe, has_failed: true })
+      expect reports.last_items(repeats + 1)
+        == failures + [Report { recipe: "uncut", has_failed: false }]
+      expect recipe != "uncut" and not reports.has(Report { recipe, has_failed: false })
+    }
+    "flaky" => {
+      (score, recipe) = (rest else panic("a score follows")).cut(' ')
+      runs = reports.filter(report => report.recipe == recipe)
+      failures = runs.count(report => report.has_failed)
+      expect score == "{failures}/{runs.size}" and 0 < failures < runs.size
+    }
+    "broken" => expect reports.last() == Report { recipe: "uncut", has_failed: true }
+    else => expect kind == "clean" and reports.all(report => not report.has_failed)
+  }
+}
+
+// How the uncut runs go.
+type Health = sound | dead | dies_after_first_run
+
+test "whatever the client reports, the finding is true of it" with scenarios {
+  command = each("hunt tries=3 repeats=3", "replay repeats=3 server:1:close")
+  health = each(Health.all)
+  with_relay(() => {
+    // Each bit says whether a run with cuts fails, and they start again after five runs.
+    for pattern in 0..32 {
+      transcript = play(command, "12\n", "ok", (run, recipe) => {
+        if recipe != "uncut" { return ((pattern >> (run % 5)) & 1) == 1 }
+        health is :dead or (health is :dies_after_first_run and run > 0)
+      })
+
+      audit(transcript, 3)
+    }
+  })
+}
+
+test "a hunt repeats a recipe as often as it was asked to" with scenarios {
+  (option, repeats) = each(("repeats=2", 2), ("", 5), ("repeats=100", 100))
+  with_relay(() => {
+    transcript =
+      play("hunt split=off stall=off {option}", "hi", "", (_, recipe) => recipe != "uncut")
+    expect transcript.closing_lines[0].starts_with("reliable ")
+    audit(transcript, repeats)
+
+    // The others are the two uncut runs, and the one that found the recipe.
+    expect transcript.reports.size == repeats + 3
+  })
+}
+
+test "a hunt's seed chooses its sample of places, and its plans" with scenarios {
+  seed = each(0, 1, 77)
+  request = "7".repeat(2000)  // This has more places than a survey keeps.
+  var client = Survey(:client, seed), server = Survey(:server, seed)
+  client.observe(request)
+  server.observe("ok")
+  plans = planner.make_plans(Menu { tries: 6, seed }, client.spots() + server.spots())
+  with_relay(() => {
+    transcript = play("hunt tries=6 seed={seed}", request, "ok", (_, _) => false)
+    expect transcript.reports[1..].map(report => report.recipe)
+      == plans.map(tried => tried.recipe())
+  })
+}
+
+test "a note describes its own sender's place" with scenarios {
+  (cut, place) = each(("client:1:20ms", "inside a number"), ("server:1:20ms", "at a line ending"))
+  with_relay(() => {
+    transcript = play("hunt", "12", "a\n", (_, recipe) => recipe.contains(cut))
+    expect transcript.closing_lines == ["reliable {cut}", "note {cut} is {place}"]
+  })
+}
+
+test "the hour for a report comes on top of the pauses in both directions" with scenarios {
+  with_relay(() => {
+    run = start_run("replay client:0:600000ms client:1:300000ms server:0:600000ms")
+    wait(84m)
+    expect listen_to(run.control, 1s) == Heard { text: "", end: :open }
+    wait(2m)
+    expect listen_to(run.control, 1s).end is not :open
+  })
+}
