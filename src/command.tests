@@ -3,6 +3,8 @@ expect parse("hunt") == :control(:hunt(Menu {}, 5))
 expect parse("hunt split=off stall=9ms close=off tries=1000 seed=0 repeats=2")
   == :control(:hunt(Menu { split: none, stall: 9, close: false, tries: 1000, seed: 0 }, 2))
 
+expect parse("hunt close=on") == parse("hunt")
+
 test "a bad option is refused" {
   options = each(
     "tries",

@@ -1,7 +1,7 @@
 // Scenes about how a run's streams end.
 import server/scenarios { kill, send_sigterm, wait }
 import ./plan { Side }
-import ./harness { Heard, Run, listen_to, put, start_run, with_relay }
+import ./harness { Heard, Run, dial, listen_to, put, read_line, start_run, with_relay }
 
 type Stop = report | bad_report | hang_up | shutdown | crash
 
@@ -116,5 +116,28 @@ test "a half-closed run stays open for as long as its hunt does" with scenarios 
     wait(59m)
     put(run.server, "late")
     expect listen_to(run.client) == Heard { text: "late", end: :open }
+  })
+}
+
+test "a reset is passed on as a reset, and the hunt goes on" with scenarios {
+  side = each(Side.all)
+  with_relay(() => {
+    run = start_run("replay {side.name}:9:1ms")
+    (sender, receiver) = run.direction(side)
+    net.reset(sender)
+    expect listen_to(receiver) == Heard { text: "", end: :reset }
+    stop_by(run, :report)
+    expect read_line(run.control) == "run {side.name}:9:1ms"
+  })
+}
+
+test "a caller that hangs up while it waits gives up its place" with scenarios {
+  side = each(Side.all)
+  with_relay(() => {
+    run = start_run("hunt")
+    first = dial("{side.name} {run.key}")
+    Net.shutdown(first)
+    expect listen_to(first) == Heard { text: "", end: :closed }
+    expect listen_to(dial("{side.name} {run.key}")) == Heard { text: "", end: :open }
   })
 }
