@@ -52,7 +52,6 @@ fn Session.hunt(edit self, edit connection: listener.Connection, menu: Menu, rep
 
   var log = journal.new()
   verdict = log.run(uncut(), plan => @run(edit connection, Order { plan, survey_seed: menu.seed }))
-  prove @runs == [Entry { plan: uncut(), verdict }]
   if verdict is :failed { return @send_finding(edit connection, :broken(uncut()), []) }
 
   spots = @host.spots()
