@@ -1,5 +1,5 @@
-// Tries the built relay on real sockets, for what a scene can't do: half-closes, resets, large
-// streams and many hunts at once.
+// Tries the built relay on real sockets, for what a scene can't show: the system's own half-closes
+// and resets, large streams and many hunts at once.
 import exec
 import net
 import random
