@@ -16,17 +16,18 @@
 4. A recipe repeats the run that it came from: each cut lands on exactly the byte that it names.
 5. Narrowing only removes cuts, and what it leaves is a plan that really failed.
 6. My bytes and my reports never end up in another run, or in someone else's hunt.
+7. A stream only ends cleanly at a planned close or at its sender's own. One that's broken off in
+   any other way is reset, so that a part can't pass for the whole.
 
 ## Other rules that a user would notice
 - A report ends its run. Streams that are still open get half a second more, and are then reset.
-- A stream only ends cleanly at a planned close or at its sender's own. One that's broken off in any
-  other way is reset, so that a part can't pass for the whole.
 - A report that comes before both sides have dialed in is an error, and ends the hunt.
 - A hunt ends if a report takes more than an hour, beyond the run's pauses.
 - One client and one server may wait for a hunt's next run, and a second of either is refused. One
   that hangs up without having sent anything gives up its place.
 - Bytes that are sent before `go` are kept, and begin the stream.
-- What a sender sends after its direction was closed is read and dropped.
+- What a sender sends after its direction was closed is read and dropped. Once both directions have
+  ended, the relay closes both connections within a few seconds.
 - Cuts at the same offset take place in the recipe's order. One that the stream never reaches does
   nothing.
 - In each direction, a hunt draws on at most 256 places of each kind: the first 128, and a sample of
