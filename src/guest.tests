@@ -141,3 +141,17 @@ test "a caller that hangs up while it waits gives up its place" with scenarios {
     expect listen_to(dial("{side.name} {run.key}")) == Heard { text: "", end: :open }
   })
 }
+
+test "an answer waits for a client that's still sending into its closed direction" with scenarios {
+  with_relay(() => {
+    run = start_run("replay client:2:close")
+    put(run.client, "abc")
+    expect listen_to(run.server) == Heard { text: "ab", end: :closed }
+    put(run.server, "too short")
+    Net.shutdown(run.server)
+    wait(3s)
+    put(run.client, "def")
+    wait(1s)
+    expect listen_to(run.client) == Heard { text: "too short", end: :closed }
+  })
+}

@@ -142,6 +142,19 @@ fn slow_reader(port: net.Port) {
   check(read_to_end(run.server) == request, "a stream that has ended outlasts its hunt")
 }
 
+// Much of the answer is still unsent when the client, after a long silence, sends again.
+fn slow_sender(port: net.Port) {
+  run = start_run(port, "replay client:2:close")
+  answer = List.filled(300_000, u8('x'))
+  run.client.add("abc")
+  run.server.add(answer)
+  Net.shutdown(run.server)
+  _ = tasks.sleep(3s)
+  run.client.add("def")
+  _ = tasks.sleep(100ms)
+  check(read_to_end(run.client) == answer, "an answer waits for a sender that was cut off")
+}
+
 // The server's socket is closed while bytes are held for it, and the system reuses its number.
 fn held_for_lost_server(port: net.Port) {
   run = start_run(port, "replay client:1:500ms")
@@ -248,6 +261,7 @@ fn main() {
     reset(port)
     stopped_runs(port)
     slow_reader(port)
+    slow_sender(port)
     held_for_lost_server(port)
     large_streams(port)
     many_hunts(port)
