@@ -2,7 +2,7 @@
 import net
 import tasks
 import server/scenarios
-import ./harness { End, Run, put, start_run, with_relay }
+import ./harness { End, Heard, Run, listen_to, put, start_run, with_relay }
 import ./plan { Side }
 
 // Offsets and sizes are small, so that cuts often tie, or fall at an end of the stream.
@@ -107,5 +107,47 @@ test "each direction delivers what its own script and cuts say, and on time" (
     )
     expect at_server == expected_events(:client, client, marks)
     expect at_client == expected_events(:server, server, marks)
+  })
+}
+
+// An end sends its next byte after each of these silences, which may outlast any wait in the relay.
+type Silence = Int where 0 <= it <= 12
+type Silences = List<Silence> where it.size <= 4
+data SlowEnd { silences: Silences, shuts_down: Bool, close_at: Few? }
+
+fn send_slowly(socket: net.Conn, stream: Str, end: SlowEnd) {
+  for at, seconds in end.silences {
+    _ = tasks.sleep(1s * seconds)
+    put(socket, stream[at..at + 1])
+  }
+
+  if end.shuts_down { Net.shutdown(socket) }
+}
+
+// It depends on the sender alone.
+fn expected_from(stream: Str, end: SlowEnd) -> Heard {
+  sent = end.silences.size
+  if end.close_at is some(offset) and offset <= sent {
+    return Heard { text: stream[..offset], end: :closed }
+  }
+
+  Heard { text: stream[..sent], end: if end.shuts_down { :closed } else { :open } }
+}
+
+test "however slowly the ends send, and however late they read, neither loses a byte" (
+  client: SlowEnd,
+  server: SlowEnd,
+) with scenarios {
+  with_relay(() => {
+    run = start_run(
+      "replay client:{client.close_at else 9}:close server:{server.close_at else 9}:close"
+    )
+    _ = tasks.all(
+      () => send_slowly(run.client, stream_of(:client), client),
+      () => send_slowly(run.server, stream_of(:server), server),
+    )
+    _ = tasks.sleep(20s)
+    expect listen_to(run.server) == expected_from(stream_of(:client), client)
+    expect listen_to(run.client) == expected_from(stream_of(:server), server)
   })
 }
