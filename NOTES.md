@@ -26,8 +26,9 @@
 - One client and one server may wait for a hunt's next run, and a second of either is refused. One
   that hangs up without having sent anything gives up its place.
 - Bytes that are sent before `go` are kept, and begin the stream.
-- What a sender sends after its direction was closed is read and dropped. Once both directions have
-  ended, the relay closes both connections within a few seconds.
+- What a sender sends after its direction was closed is read and dropped.
+- An end whose direction the recipe closes keeps its connection until the report. Any other is closed
+  within a few seconds once both directions have ended.
 - Cuts at the same offset take place in the recipe's order. One that the stream never reaches does
   nothing.
 - In each direction, a hunt draws on at most 256 places of each kind: the first 128, and a sample of

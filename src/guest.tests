@@ -155,3 +155,17 @@ test "an answer waits for a client that's still sending into its closed directio
     expect listen_to(run.client) == Heard { text: "too short", end: :closed }
   })
 }
+
+test "a client that goes on sending to a server that has gone soon gets an error" with scenarios {
+  with_relay(() => {
+    run = start_run("replay server:2:close")
+    Net.close(run.server)
+    var seconds = 0
+    while seconds < 60 and Net.write(run.client, "more") is :sent {
+      wait(1s)
+      seconds += 1
+    }
+
+    expect seconds < 15
+  })
+}

@@ -41,7 +41,7 @@ type Run {
 
 pub type Refusal = no_such_hunt | place_taken
 
-// A guest is released once both directions of its run have ended, or its run or hunt is over.
+// A guest is released once its run has no more need of it, or its run or hunt is over.
 pub type Status = waiting | in_run(Assignment) | released
 
 // What a guest's task needs to carry its direction.
@@ -61,6 +61,12 @@ fn Run.assignment(self, sender: Side) -> Assignment {
     plan: @order.plan,
     survey: @order.survey_seed.map(seed => Survey(sender, seed)),
   }
+}
+
+// A sender that's cut off doesn't know it, and may send more at any time. If its socket had been
+// closed by then, the system would reset it, and it would lose what it had yet to read.
+fn Run.needs(self, side: Side) -> Bool {
+  not @is_stopped and (not @sending.is_empty() or @order.plan.closes(side))
 }
 
 fn Hunt.start_if_ready(edit self) {
@@ -157,9 +163,8 @@ fn Hunt.status(self, id: Int) -> Status {
 
   if @client?.id == id or @server?.id == id { return :waiting }
   :started(run) = @stage else return :released
-  if run.is_stopped or run.sending.is_empty() { return :released }
-  if id == run.client.id { return :in_run(run.assignment(:client)) }
-  if id == run.server.id { return :in_run(run.assignment(:server)) }
+  if id == run.client.id and run.needs(:client) { return :in_run(run.assignment(:client)) }
+  if id == run.server.id and run.needs(:server) { return :in_run(run.assignment(:server)) }
   :released
 }
 

@@ -19,6 +19,10 @@ pub fn uncut() -> Plan { Plan {} }
 
 pub fn Plan.is_uncut(self) -> Bool { @cuts.is_empty() }
 
+pub fn Plan.closes(self, sender: Side) -> Bool {
+  @cuts.any(cut => cut.sender == sender and cut.action is :close)
+}
+
 pub spec fn is_in_stream_order(cuts: [Cut]) -> Bool {
   every later in 0..cuts.size {
     every earlier in 0..later { cuts[earlier].offset <= cuts[later].offset }
