@@ -1,5 +1,6 @@
 // Scenes that play whole hunts, and hold what the relay says against what the client saw and said.
 import net
+import tasks
 import server/scenarios { wait }
 import ./harness { Heard, dial, listen_to, put, read_line, start_run, with_relay }
 import ./survey { Survey }
@@ -136,5 +137,27 @@ test "a report that's sent twice doesn't count for the next run" with scenarios 
     expect listen_to(run.control)
       == Heard { text: "error a report came before its run\n", end: :closed }
     expect waiting.all(socket => listen_to(socket) == Heard { text: "", end: :closed })
+  })
+}
+
+test "nothing that's sent ahead of a run is taken for its report" with scenarios {
+  command = each("hunt stall=off split=off repeats=2", "replay repeats=2 server:1:close")
+  proper_runs = each(0, 1)
+  extra = each("pass\n", "fail\n", "fa")
+  delay = each(0ms, 1ms, 450ms)  // The streams stay open, so the next run is half a second away.
+  with_relay(() => {
+    run = start_run(command)
+    var callers = List<net.Conn>()
+    for done in 0..=proper_runs {
+      callers.append([dial("client {run.key}"), dial("server {run.key}")])
+      wait(1s)
+      put(run.control, "pass\n")
+      if done < proper_runs { expect read_line(run.control).starts_with("run ") }
+    }
+
+    _ = tasks.sleep(delay)
+    put(run.control, extra)
+    expect listen_to(run.control)
+      == Heard { text: "error a report came before its run\n", end: :closed }
   })
 }
