@@ -21,7 +21,8 @@
 
 ## Other rules that a user would notice
 - A report ends its run. Streams that are still open get half a second more, and are then reset.
-- A report that comes before both sides have dialed in is an error, and ends the hunt.
+- A report that comes before its run is announced, or before both sides have dialed in, is an error,
+  and ends the hunt.
 - A hunt ends if a report takes more than an hour, beyond the run's pauses.
 - One client and one server may wait for a hunt's next run, and a second of either is refused. One
   that hangs up without having sent anything gives up its place.

@@ -1,4 +1,5 @@
 // Serves a hunt's control connection: it announces each run, and reads the client's report of it.
+import net
 import server/listener
 import ./command { Job }
 import ./journal { Entry, Journal, Verdict }
@@ -15,7 +16,7 @@ const max_report_wait = 1h
 const grace = 500ms
 
 // The client broke the protocol, which ends its hunt.
-type Misstep = not_a_report | too_early
+type Misstep = not_a_report | unasked | too_early
 
 // A hunt as its client sees it. `runs` has each plan that it was told of, with its report.
 type Session { host: Host, runs: ProofOnly<List<Entry>> = proof_only([]) }
@@ -34,6 +35,7 @@ pub fn serve(edit connection: listener.Connection, job: Job) {
   } catch Misstep(misstep) {
     connection.send(match misstep {
       :not_a_report => "error expected pass or fail\n"
+      :unasked => "error a report came before its run\n"
       :too_early => "error the client and the server haven't both dialed in\n"
     })
   }
@@ -140,6 +142,7 @@ fn Session.run(edit self, edit connection: listener.Connection, order: Order) ->
 
   claim if succeeds { Host.has_run_started returned true }
 
+  if has_unread_input(edit connection) { fail Misstep.unasked }
   @host.announce_run(order)
   connection.send("run {order.plan.recipe()}\n")
   connection.idle_timeout = max_report_wait + order.plan.total_pause()
@@ -155,4 +158,10 @@ fn Session.run(edit self, edit connection: listener.Connection, order: Order) ->
   @host.end_run(grace)
   @runs = proof_only(@runs + [Entry { plan: order.plan, verdict }])
   verdict
+}
+
+// Doesn't wait. It fails if the client has hung up.
+fn has_unread_input(edit connection: listener.Connection) -> Bool {
+  if Net.peek(connection.socket) is not :quiet { _ = connection.peek(1) }
+  connection.buffered_size() > 0
 }
