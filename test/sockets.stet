@@ -6,8 +6,8 @@ import random
 import settings
 import tasks
 
-// The three connections of a run.
-type Run { control: net.Conn, client: net.Conn, server: net.Conn }
+// A run's key, and its three connections.
+type Run { key: Text, control: net.Conn, client: net.Conn, server: net.Conn }
 
 fn check(holds: Bool, what: Str) {
   if not holds { panic("expected that {what}") }
@@ -41,7 +41,7 @@ fn start_run(port: net.Port, command: Str) -> Run {
   client = dial(port, "client {key}")
   server = dial(port, "server {key}")
   check(read_line(client) == "go" and read_line(server) == "go", "the run starts")
-  Run { control, client, server }
+  Run { key, control, client, server }
 }
 
 // Returns the sender's and the receiver's sockets.
@@ -170,6 +170,17 @@ fn held_for_lost_server(port: net.Port) {
   }
 }
 
+// The relay often has both of a server's greetings to read before it sees the hang-up between them.
+fn redial(port: net.Port) {
+  _ = tasks.map_index(50, _ => {
+    run = start_run(port, "replay client:0:1ms")
+    for _ in 0..2 { Net.close(dial(port, "server {run.key}")) }
+    server = dial(port, "server {run.key}")
+    _ = tasks.sleep(500ms)
+    check(Net.peek(server) is :quiet, "a server that hung up has given up its place")
+  })
+}
+
 const block_size = 1_000_003  // A prime, so that a lost or repeated chunk shifts what follows.
 
 fn send_blocks(socket: net.Conn, block: [u8], count: Int) {
@@ -263,6 +274,7 @@ fn main() {
     slow_reader(port)
     slow_sender(port)
     held_for_lost_server(port)
+    redial(port)
     large_streams(port)
     many_hunts(port)
   })
