@@ -169,3 +169,17 @@ test "a client that goes on sending to a server that has gone soon gets an error
     expect seconds < 15
   })
 }
+
+test "a caller that hangs up and dials again at once gets its place back" with scenarios {
+  side = each(Side.all)
+  hang_ups = each(1, 2)
+  with_relay(() => {
+    run = start_run("hunt")
+    heard = simulate(only: [], () => {
+      for _ in 0..hang_ups { Net.close(dial("{side.name} {run.key}")) }
+      listen_to(dial("{side.name} {run.key}"))
+    })
+
+    expect heard == Heard { text: "", end: :open }
+  })
+}
