@@ -24,8 +24,9 @@
 - A report that comes before its run is announced, or before both sides have dialed in, is an error,
   and ends the hunt.
 - A hunt ends if a report takes more than an hour, beyond the run's pauses.
-- One client and one server may wait for a hunt's next run, and a second of either is refused. One
-  that hangs up without having sent anything gives up its place.
+- One client and one server may wait for a hunt's next run, and a second of either is refused if
+  the place is still taken 100 ms later. One that hangs up without having sent anything gives up its
+  place.
 - Bytes that are sent before `go` are kept, and begin the stream.
 - What a sender sends after its direction was closed is read and dropped.
 - An end whose direction the recipe closes keeps its connection until the report. Any other is closed

@@ -16,8 +16,12 @@ const max_write_stall = 1h
 // A shutdown doesn't end a guest's waits, so each looks for one this often.
 const drain_check = 500ms
 
+// A waiting guest's task gets this long to see that its caller has hung up.
+const hang_up_lag = 100ms
+const never_woken = tasks.Notify.new()
+
 pub fn serve(edit connection: listener.Connection, side: Side, key: Str) {
-  guest = lobby.join(key, side, connection.socket) catch refusal {
+  guest = take_place(edit connection, side, key) catch lobby.Refusal(refusal) {
     return connection.send(match refusal {
       :no_such_hunt => "error no such hunt\n"
       :place_taken => "error a {side.name} is already waiting\n"
@@ -33,6 +37,16 @@ pub fn serve(edit connection: listener.Connection, side: Side, key: Str) {
 
   // Returning closes the socket cleanly, which could get in ahead of the other task's reset.
   if guest.is_receiving() { fail listener.EndReason.aborted }
+}
+
+// The holder of a place may have hung up, and its task not have seen that yet. So a newcomer tries
+// once more, unless it has hung up itself.
+fn take_place(edit connection: listener.Connection, side: Side, key: Str) -> Guest {
+  lobby.join(key, side, connection.socket) catch :place_taken {
+    woke = connection.wait_for(never_woken, hang_up_lag, () => false)
+    if woke is :peer_closed { fail lobby.Refusal.place_taken }
+    lobby.join(key, side, connection.socket)
+  }
 }
 
 fn take_part(edit connection: listener.Connection, side: Side, guest: Guest) {
