@@ -19,3 +19,14 @@ END
 test "$(python3 "$demo" "$PORT" replay client:8:200ms | tail -n 1)" = "reliable client:8:200ms"
 test "$(python3 "$demo" "$PORT" replay client:7:200ms | tail -n 1)" = "clean"
 test "$(python3 "$demo" "$PORT" hunt split=off stall=off tries=50 | tail -n 1)" = "clean"
+
+# People put their own code in the demo, and their bugs needn't be polite ones.
+run_edited() {
+  sed "$1" "$demo" > edited.py
+  ! cmp -s "$demo" edited.py || exit 1
+  shift
+  timeout 30 python3 edited.py "$PORT" "$@" 2>&1 | tail -n 1
+}
+
+server_raises='s/errors="replace"//'
+test "$(run_edited "$server_raises" replay client:8:200ms)" = "reliable client:8:200ms"
