@@ -30,3 +30,12 @@ run_edited() {
 
 server_raises='s/errors="replace"//'
 test "$(run_edited "$server_raises" replay client:8:200ms)" = "reliable client:8:200ms"
+
+client_raises='s/# An early close.*/assert answer == expected/'
+test "$(run_edited "$client_raises" replay client:8:200ms)" = "reliable client:8:200ms"
+
+server_hangs='s/connection.sendall(line.upper().encode())/threading.Event().wait()/'
+test "$(run_edited "$server_hangs" replay client:7:1ms)" = "the run didn't start"
+
+# A pause that's longer than the client's patience isn't a bug in the server.
+test "$(python3 "$demo" "$PORT" replay repeats=2 client:7:5500ms | tail -n 1)" = "clean"
