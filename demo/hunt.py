@@ -6,12 +6,15 @@
 
 To test your own code, replace `serve` and `is_served_well`.
 """
+import re
 import socket
 import sys
 import threading
+import traceback
 
 PORT = int(sys.argv[1])
 COMMAND = " ".join(sys.argv[2:]) or "hunt"
+PATIENCE = 5  # How many seconds the client waits, on top of a run's pauses.
 
 
 def serve(connection):
@@ -44,7 +47,7 @@ def has_started(connection):
     """Takes exactly three bytes, since the stream follows them."""
     try:
         return connection.recv(3, socket.MSG_WAITALL) == b"go\n"
-    except ConnectionError:
+    except OSError:
         return False
 
 
@@ -57,16 +60,20 @@ def run_server(key):
                 serve(connection)
             except ConnectionError:
                 pass  # The relay resets a run that's still going after its report.
+            except Exception:
+                traceback.print_exc()  # This may be the bug, and the hunt needs more runs.
 
 
 def run_client(key, recipe):
     with dial(f"client {key}") as connection:
+        pauses = sum(int(ms) for ms in re.findall(r"(\d+)ms", recipe))
+        connection.settimeout(PATIENCE + pauses / 1000)
         if not has_started(connection):
             sys.exit("the run didn't start")
-        connection.settimeout(5)
         try:
             return "pass" if is_served_well(connection, recipe) else "fail"
-        except OSError:
+        except Exception:
+            traceback.print_exc()
             return "fail"
 
 
