@@ -1,8 +1,8 @@
 // Carries one direction of a run, from the sender's connection to the receiver's socket.
 //
 // It holds no bytes of its own. Each read stops at the next cut, and is written before the next.
+import clock { Timer }
 import net
-import tasks
 import server/listener
 import ./plan { Action, Cut, PauseMs, is_in_stream_order }
 import ./survey { Survey }
@@ -33,7 +33,12 @@ fn Outlet.write(edit self, bytes: [u8]) {
 fn Outlet.pause_at(self, offset: Size, ms: PauseMs) {
   proved require @written.size == offset
 
-  if tasks.sleep(Duration.from_ms(ms)) is not :woke { fail Ending.stopped }
+  // It sleeps once, for the whole of the pause.
+  claim before Timer.sleep(time) { time == Duration.from_ms(ms) }
+  claim Timer.sleep.calls.size == 1
+  claim if succeeds { Timer.sleep returned :woke }
+
+  if Timer.sleep(Duration.from_ms(ms)) is not :woke { fail Ending.stopped }
 }
 
 // The stream has reached a planned close, or the end of what its sender had to send.
@@ -67,15 +72,14 @@ pub fn carry(
     socket == receiver and not is_complete() and not is_receiver_gone()
   }
 
-  claim never uses network except [
-    listener.Connection.read_some,
-    Net.write,
-    Net.shutdown,
-    net.reset,
-  ]
+  claim never uses network except [deliver, Net.shutdown, net.reset]
 
-  // The stream is cut by these cuts, and goes to this receiver alone.
-  claim before deliver(_, _, followed, _) { followed == cuts }
+  // The stream is carried once, from its start, by these cuts, and to this receiver alone.
+  claim deliver.calls.size == 1
+  claim before deliver(from, _, followed, _) {
+    from.consumed == old sender.consumed and followed == cuts
+  }
+
   claim before Outlet.write(to, _) { to.socket == receiver }
 
   var outlet = Outlet { socket: receiver }
@@ -102,7 +106,7 @@ fn deliver(
   // What's written is exactly what was read, and nothing follows a write that may have left a gap.
   claim sender.consumed == old sender.consumed + outlet.written
   claim before Outlet.write(_, _) { Outlet.write never failed }
-  claim never uses Net.write except [Outlet.write, listener.Connection.read_some]
+  claim never uses network except [Outlet.write, listener.Connection.read_some]
 
   // It only closes where the plan says to, and never writes past such a place.
   claim if succeeds {
@@ -120,6 +124,13 @@ fn deliver(
         Outlet.pause_at(offset: cut.offset, ms: ms) returned _
       }
     }
+  }
+
+  // It makes no other pause.
+  claim never uses tasks except [listener.Connection.read_some]
+  claim never uses Timer except [Outlet.pause_at]
+  claim before Outlet.pause_at(_, offset, ms) {
+    any cut in cuts { cut.offset == offset and cut.action == :pause(ms) }
   }
 
   // It says truly why it ended.
