@@ -79,6 +79,8 @@ fn Hunt.start_if_ready(edit self) {
       and run.order == order
       and run.client == client
       and run.server == server
+      and is_sending(self, client.id)
+      and is_sending(self, server.id)
       and @client is none
       and @server is none
   } else {
@@ -100,6 +102,14 @@ fn Hunt.join(edit self, side: Side, caller: Caller) {
   claim succeeds == if side is :client { old @client is none } else { old @server is none }
   claim if fails { identical(self, old self) }
   claim if old @stage is :started(_) { identical(@stage, old @stage) }
+
+  // The newcomer takes its own side's place, and nobody else's.
+  claim if succeeds {
+    client = if side is :client { some(caller) } else { old @client }
+    server = if side is :server { some(caller) } else { old @server }
+    (@client == client and @server == server)
+      or (@stage is :started(run) and run.client == client and run.server == server)
+  }
 
   edit place = if side is :client { @client } else { @server }
   if place is not none { fail Refusal.place_taken }
@@ -136,6 +146,10 @@ fn Hunt.finish_sending(edit self, id: Int, spots: [Spot]) {
 fn Hunt.leave(edit self, id: Int) {
   claim spares_others(old self, self, id)
 
+  // It gives up its own place, and nobody else's.
+  claim @client == if (old @client)?.id == id { none } else { old @client }
+  claim @server == if (old @server)?.id == id { none } else { old @server }
+
   if @client?.id == id { @client = none }
   if @server?.id == id { @server = none }
   @finish_sending(id, [])
@@ -151,6 +165,14 @@ fn Hunt.status(self, id: Int) -> Status {
   // Neither end of a run is let go while either direction is being carried.
   claim every sender: Int {
     if is_in_run(self, id) and is_sending(self, sender) { result is not :released }
+  }
+
+  // Nor is a sender that the plan cuts off, until the run is stopped.
+  claim if @stage is :started(run) and not run.is_stopped {
+    every cut in run.order.plan.cuts {
+      sender = if cut.sender is :client { run.client } else { run.server }
+      if cut.action is :close and sender.id == id { result is not :released }
+    }
   }
 
   // A caller is only ever told to send to the other end of its own run, by that run's plan.
