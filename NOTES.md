@@ -8,6 +8,13 @@
   from a bug. So it's shown each run's cuts beforehand, and closes can be left out of a hunt.
 - **How many runs are "repeated runs"?** Five, unless the client asks for another number, and never
   fewer than two.
+- **Should a server that crashes for good give a finding?** Today the next run never starts, and a
+  report for it ends the hunt with an error and no recipe. The alternative is to answer `broken`
+  with the last plan that failed.
+- **Is a caller that closes before `go` gone, or just done sending?** TCP doesn't say. Today it's
+  taken as gone if it sent nothing, so a client that only listens has to wait for `go` before it
+  half-closes. If it sent something it keeps its place, so a server that greets early and then dies
+  is used for the next run. The alternative is to refuse bytes and closes before `go`.
 
 ## Rules that must always hold
 1. What I receive is always an unchanged prefix of what the other side sent.
@@ -29,8 +36,8 @@
   place.
 - Bytes that are sent before `go` are kept, and begin the stream.
 - What a sender sends after its direction was closed is read and dropped.
-- An end whose direction the recipe closes keeps its connection until the report. Any other is closed
-  within a few seconds once both directions have ended.
+- An end whose direction the recipe closes keeps its connection until the report. Any other is
+  closed within a few seconds once both directions have ended.
 - Cuts at the same offset take place in the recipe's order. One that the stream never reaches does
   nothing.
 - In each direction, a hunt draws on at most 256 places of each kind: the first 128, and a sample of
