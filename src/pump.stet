@@ -139,7 +139,10 @@ fn deliver(
   claim if succeeds or fails :sender_closed { Outlet.write never failed }
 
   var delivered = 0
-  for cut in cuts {
+  for at, cut in cuts {
+    invariant every earlier in 0..at { cuts[earlier].action is not :close }
+    invariant every later in at..cuts.size { delivered <= cuts[later].offset }
+
     while delivered < cut.offset {
       limit = min(cut.offset - delivered, max_chunk_size)
       delivered += forward(edit sender, edit outlet, limit, edit survey)
