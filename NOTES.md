@@ -1,22 +1,13 @@
 # Notes
 
 ## Open questions about the spec
-- **Does the test server dial in, or listen?** The spec says that the client and the server both
-  dial in, so the relay connects to nothing. A server that can only listen needs a few lines that
-  dial the relay and hand it the socket.
-- **Is a run that was closed early a failure?** Only the client can tell a clean "connection lost"
-  from a bug. So it's shown each run's cuts beforehand, and closes can be left out of a hunt.
-- **How many runs are "repeated runs"?** Five, unless the client asks for another number, and never
-  fewer than two.
-- **Should a server that crashes for good give a finding?** Today the next run never starts, and a
-  report for it ends the hunt with an error and no recipe. The alternative is to answer `broken`
-  with the last plan that failed.
-- **Is a caller that closes before `go` gone, or just done sending?** TCP doesn't say. Today it's
-  taken as gone if it sent nothing, so a client that only listens has to wait for `go` before it
-  half-closes. If it sent something it keeps its place, so a server that greets early and then dies
-  is used for the next run. The alternative is to refuse bytes and closes before `go`.
+- **Should a pause cover its place if the receiver has hung up by then?** Today it does, since a
+  pause is made once it has been waited out and its sender has sent a further byte. The alternative
+  is to ask that the byte be delivered too.
 
 ## Rules that must always hold
+What this page says of a hunt goes for a sweep too, apart from how a hunt draws its plans.
+
 1. What I receive is always an unchanged prefix of what the other side sent.
 2. When one direction is closed, by a cut or by its sender, the other keeps working.
 3. A recipe is only called reliable if it failed on repeated runs and an uncut run passed.
@@ -25,16 +16,19 @@
 6. My bytes and my reports never end up in another run, or in someone else's hunt.
 7. A stream only ends cleanly at a planned close or at its sender's own. One that's broken off in
    any other way is reset, so that a part can't pass for the whole.
+8. A place only counts as covered if a run that passed really made that cut, before its report came.
+9. A sweep is only `clean` if every chosen place is covered.
 
 ## Other rules that a user would notice
 - A report ends its run. Streams that are still open get half a second more, and are then reset.
 - A report that comes before its run is announced, or before both sides have dialed in, is an error,
-  and ends the hunt.
+  and ends the hunt. So a server that's gone for good means an error, and no finding.
 - A hunt ends if a report takes more than an hour, beyond the run's pauses.
 - One client and one server may wait for a hunt's next run, and a second of either is refused if
-  the place is still taken 100 ms later. One that hangs up without having sent anything gives up its
-  place.
-- Bytes that are sent before `go` are kept, and begin the stream.
+  the place is still taken 100 ms later. One that closes without having sent anything gives up its
+  place, so a client that only listens has to wait for `go` before it half-closes.
+- Bytes that are sent before `go` are kept, and begin the stream. Their sender keeps its place, even
+  if it then closes.
 - What a sender sends after its direction was closed is read and dropped.
 - An end whose direction the recipe closes keeps its connection until the report. Any other is
   closed within a few seconds once both directions have ended.
@@ -46,5 +40,15 @@
   `tries`. If there's nowhere to make the cuts that were asked for, the hunt is `clean`.
 - A hunt stops at its third flaky recipe, since each further one could look reliable by luck. It
   reports the one that failed most often.
+- A sweep's places are in what the relay read during the first run, which includes the half second
+  after its report. A direction isn't read any further once its receiver is found to have gone.
+- A sweep lists its places in ascending order, the client's first. With R plans, which is their
+  number divided by the batch and rounded up, the Nth plan has the Nth place and every Rth after it.
+- Any run of a sweep that passes can cover places, including those that narrow or repeat a recipe. A
+  missed place isn't tried again.
+- A side that's on but has no chosen place gets `covered SIDE 0/0`.
+- The last runs of a long sweep come as promptly as the first, and a short range works in a stream
+  of any size.
+- A number in an option, such as the end of a range, has to be below 2^63.
 - A first line has at most 4096 bytes.
 - Nothing is saved. A shutdown ends every hunt, and resets the runs that are under way.
