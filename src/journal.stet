@@ -5,8 +5,16 @@ pub type Verdict = passed | failed
 
 pub data Entry { plan: Plan, verdict: Verdict }
 
-// Running a plan is the only way to add an entry.
-pub type Journal { pub readonly entries: List<Entry> = [] }
+// Running a plan is the only way to add an entry. A sweep may make 100,000 runs, and asks for a
+// count before each, so only the counts are stored.
+pub type Journal {
+  pub readonly entries: ProofOnly<List<Entry>> = proof_only([]),
+  counts: Map<Entry, Int> = Map(),
+}
+  claim every wanted: Entry {
+    (@counts.get(wanted) else 0)
+      == @entries.count(entry => entry.plan == wanted.plan and entry.verdict == wanted.verdict)
+  }
 
 pub fn new() -> Journal { Journal {} }
 
@@ -14,10 +22,13 @@ pub fn Journal.run<E>(edit self, plan: Plan, try_plan: fn(Plan) -> Verdict fails
   claim if succeeds { @entries == old @entries + [Entry { plan, verdict: result }] }
 
   verdict = try_plan(plan)
-  @entries.push(Entry { plan, verdict })
+  @entries = proof_only(@entries + [Entry { plan, verdict }])
+  @counts.increment(Entry { plan, verdict })
   verdict
 }
 
 pub fn Journal.count(self, plan: Plan, verdict: Verdict) -> Int {
-  @entries.count(entry => entry.plan == plan and entry.verdict == verdict)
+  claim result == @entries.count(entry => entry.plan == plan and entry.verdict == verdict)
+
+  @counts.get(Entry { plan, verdict }) else 0
 }

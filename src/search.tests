@@ -7,14 +7,13 @@ fn plan_of(recipe: Str) -> Plan {
 
 // Confirms a recipe with three repeats, against a client whose reports are `p` and `f` in turn.
 fn confirm_with(reports: Str) -> Text {
-  var log = journal.new(), next = 0
-  finding = confirm(edit log, plan_of("client:1:5ms"), 3, _ => {
-    next += 1
-    if reports[next - 1] == 'p' { :passed } else { :failed }
+  var log = journal.new(), runs = List<Text>()
+  finding = confirm(edit log, plan_of("client:1:5ms"), 3, tried => {
+    runs.push(tried.recipe())
+    if reports[runs.size - 1] == 'p' { :passed } else { :failed }
   })
 
-  expect log.entries.map(entry => entry.plan.recipe())
-    == ["client:1:5ms", "client:1:5ms", "client:1:5ms", "uncut"]
+  expect runs == ["client:1:5ms", "client:1:5ms", "client:1:5ms", "uncut"]
   finding.line()
 }
 
@@ -53,10 +52,14 @@ fn fail_and_narrow(edit log: Journal, failing: Plan, is_bug: fn(Plan) -> Bool) -
 
 test "one guilty cut in sixteen is found in a few runs" {
   guilty = each(0..16)
-  var log = journal.new()
-  recipe = fail_and_narrow(edit log, first_splits(16), tried => cuts_at(tried, guilty))
+  var log = journal.new(), runs = 0
+  recipe = fail_and_narrow(edit log, first_splits(16), tried => {
+    runs += 1
+    cuts_at(tried, guilty)
+  })
+
   expect recipe == splits([guilty])
-  expect log.entries[1..].size <= 8
+  expect runs - 1 <= 8  // The first is the run that failed.
 }
 
 test "a bug that needs two cuts keeps both" {
@@ -142,4 +145,11 @@ test "a bug that shows half the time is seldom called reliable" {
 
   // Each of three suspects has one chance in 32.
   expect mistakes < 20
+}
+
+test "the last of 100,000 plans is reached and judged" {
+  var log = journal.new()
+  plans = List.filled_by(100_000, at => splits([at]))
+  finding = explore(edit log, plans, 5, tried => fails_if(cuts_at(tried, 99_999)))
+  expect finding == :reliable(splits([99_999]))
 }
