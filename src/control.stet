@@ -53,10 +53,10 @@ fn Session.hunt(edit self, edit connection: listener.Connection, menu: Menu, rep
   claim before planner.make_plans(used, _) { used == menu }
 
   var log = journal.new()
-  verdict = log.run(uncut(), plan => @run(edit connection, Order { plan, survey_seed: menu.seed }))
+  verdict = log.run(uncut(), plan => @run(edit connection, Order { plan, aim: :sample(menu.seed) }))
   if verdict is :failed { return @send_finding(edit connection, :broken(uncut()), []) }
 
-  spots = @host.spots()
+  spots = @host.found().spots
   plans = planner.make_plans(menu, spots)
   finding = @explore(edit connection, edit log, plans, repeats)
   @send_finding(edit connection, finding, spots)

@@ -99,10 +99,10 @@ test "a hunt repeats a recipe as often as it was asked to" with scenarios {
 test "a hunt's seed chooses its sample of places, and its plans" with scenarios {
   seed = each(0, 1, 77)
   request = "7".repeat(2000)  // This has more places than a survey keeps.
-  var client = Survey(:client, seed), server = Survey(:server, seed)
+  var client = Survey(:client, :sample(seed)), server = Survey(:server, :sample(seed))
   client.observe(request)
   server.observe("ok")
-  plans = planner.make_plans(Menu { tries: 6, seed }, client.spots() + server.spots())
+  plans = planner.make_plans(Menu { tries: 6, seed }, client.found().spots + server.found().spots)
   with_relay(() => {
     transcript = play("hunt tries=6 seed={seed}", request, "ok", (_, _) => false)
     expect transcript.reports[1..].map(report => report.recipe)

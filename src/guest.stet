@@ -8,7 +8,7 @@ import server/listener
 import ./lobby { Assignment, Guest }
 import ./plan { Side }
 import ./pump
-import ./survey { Spot }
+import ./survey { Found }
 
 // A receiver that stops reading may be the very bug that's being hunted.
 const max_write_stall = 1h
@@ -64,9 +64,9 @@ fn take_part(edit connection: listener.Connection, side: Side, guest: Guest) {
 
   assignment = wait_for_run(edit connection, guest) else return
   lobby.start_sending(assignment)
-  spots =
+  found =
     tasks.cancel_when(() => relay(edit connection, side, assignment), () => wait_for_release(guest))
-  guest.finish_sending(assignment, spots)
+  guest.finish_sending(assignment, found)
   discard_input(edit connection, guest)
 }
 
@@ -85,7 +85,7 @@ fn wait_for_run(edit connection: listener.Connection, guest: Guest) -> Assignmen
 }
 
 // Returns the places where the caller's stream could be cut, if the run is being surveyed.
-fn relay(edit connection: listener.Connection, side: Side, assignment: Assignment) -> List<Spot> {
+fn relay(edit connection: listener.Connection, side: Side, assignment: Assignment) -> Found {
   // The other end gets "go", and then this side's stream with this side's cuts.
   claim never uses network except [say_go, pump.carry, Net.reset_on_close]
   claim say_go.calls.size <= 1 and pump.carry.calls.size <= 1
@@ -105,7 +105,7 @@ fn relay(edit connection: listener.Connection, side: Side, assignment: Assignmen
     }
   })
 
-  survey.map(done => done.spots()) else []
+  survey.map(done => done.found()) else Found {}
 }
 
 fn say_go(socket: net.ConnId) -> Bool { Net.write(socket, "go\n") is :sent }

@@ -7,7 +7,7 @@ import net
 import shared_state { SharedState, Table, Tx, Visitor }
 import tasks
 import ./plan { Plan, Side }
-import ./survey { Spot, Survey }
+import ./survey { Aim, Found, Survey }
 
 const hunt_changed = tasks.Notify.new()
 
@@ -27,15 +27,15 @@ pub data Caller { id: Int, socket: net.ConnId }
 type Hunt { client: Caller? = none, server: Caller? = none, stage: Stage = :between_runs }
 type Stage = between_runs | announced(Order) | started(Run)
 
-// A run with a `survey_seed` also looks for places to cut.
-pub data Order { plan: Plan, survey_seed: Int? = none }
+// A run with an `aim` also looks for places to cut.
+pub data Order { plan: Plan, aim: Aim? = none }
 
 type Run {
   order: Order,
   client: Caller,
   server: Caller,
   sending: List<Int>,  // the callers whose direction hasn't ended
-  spots: List<Spot> = [],
+  found: Found = Found {},
   is_stopped: Bool = false,
 }
 
@@ -56,11 +56,7 @@ pub fn new() -> SharedState<Lobby> { shared_state.new(Lobby {}, Lobby.visit_tabl
 
 fn Run.assignment(self, sender: Side) -> Assignment {
   receiver = if sender is :client { @server } else { @client }
-  Assignment {
-    receiver,
-    plan: @order.plan,
-    survey: @order.survey_seed.map(seed => Survey(sender, seed)),
-  }
+  Assignment { receiver, plan: @order.plan, survey: @order.aim.map(aim => Survey(sender, aim)) }
 }
 
 // A sender that's cut off doesn't know it, and may send more at any time. If its socket had been
@@ -134,12 +130,13 @@ spec fn spares_others(before: Hunt, after: Hunt, id: Int) -> Bool {
   }
 }
 
-fn Hunt.finish_sending(edit self, id: Int, spots: [Spot]) {
+fn Hunt.finish_sending(edit self, id: Int, found: Found) {
   claim spares_others(old self, self, id) and not is_sending(self, id)
 
   if edit @stage is :started(run) and run.sending.has(id) {
     run.sending.retain(sender => sender != id)
-    run.spots.extend(spots)
+    run.found.spots.extend(found.spots)
+    run.found.omitted += found.omitted
   }
 }
 
@@ -152,7 +149,7 @@ fn Hunt.leave(edit self, id: Int) {
 
   if @client?.id == id { @client = none }
   if @server?.id == id { @server = none }
-  @finish_sending(id, [])
+  @finish_sending(id, Found {})
 }
 
 fn Hunt.stop_run(edit self) {
@@ -253,12 +250,12 @@ pub fn Host.end_run(self, grace: Duration) {
   @wait_for_quiet(forever)
 }
 
-// Returns what the last run's survey found, in an order that doesn't depend on which side ended
+// Returns what the last run's survey found, with the client's spots first, whichever side ended
 // first.
-pub fn Host.spots(self) -> List<Spot> {
+pub fn Host.found(self) -> Found {
   shared_state.read(Hunts, lobby => {
     :started(run) = lobby.hunts.at(@key).stage else panic("a run has taken place")
-    run.spots.sorted_by(spot => Int(spot.sender))
+    Found { spots: run.found.spots.sorted_by(spot => Int(spot.sender)), omitted: run.found.omitted }
   })
 }
 
@@ -307,9 +304,9 @@ pub fn start_sending(assignment: Assignment) {
 }
 
 // The receiver's socket has to have been shut down or reset by now, unless it's lost.
-pub fn Guest.finish_sending(self, assignment: Assignment, spots: [Spot]) {
+pub fn Guest.finish_sending(self, assignment: Assignment, found: Found) {
   shared_state.change(Hunts, (lobby, tx) => {
     lobby.receiving.remove(assignment.receiver.id)
-    lobby.update(edit tx, @key, hunt => hunt.finish_sending(@id, spots))
+    lobby.update(edit tx, @key, hunt => hunt.finish_sending(@id, found))
   })
 }

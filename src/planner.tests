@@ -1,10 +1,10 @@
 import ./survey { Survey }
 
 fn spots_of(request: Str, response: Str) -> List<Spot> {
-  var client = Survey(:client, 1), server = Survey(:server, 1)
+  var client = Survey(:client, :sample(1)), server = Survey(:server, :sample(1))
   client.observe(request)
   server.observe(response)
-  client.spots() + server.spots()
+  client.found().spots + server.found().spots
 }
 
 fn has_cut(plans: [Plan], spot: Spot, action: Action) -> Bool {

@@ -1,20 +1,22 @@
 // Finds the places where a stream could be cut, as it goes by.
 //
-// A stream may be any size, so only a sample of each kind of place is kept. It has the earliest
-// ones, where the headers are, and an even draw from all the rest.
+// A stream may be any size, so a hunt only keeps a sample of each kind of place. It has the
+// earliest ones, where the headers are, and an even draw from all the rest. A sweep keeps every
+// place that it chose, up to a limit, and counts any others.
 import random
 import ./plan { Side }
 
 const earliest_kept = 128
 const max_kept = 256
+pub const max_chosen = 100_000
 
 // `weight` is how often a hunt goes for this kind of place, compared with the others.
-pub table Kind | weight: Int | description: Str {
-  number       | 3           | "inside a number"
-  line_ending  | 3           | "at a line ending"
-  character    | 3           | "inside a multibyte character"
-  edge         | 2           | "at an end of the stream"
-  plain        | 1           | "between ordinary bytes"
+pub table Kind | weight: Int | is_awkward: Bool | description: Str {
+  number       | 3           | true             | "inside a number"
+  line_ending  | 3           | true             | "at a line ending"
+  character    | 3           | true             | "inside a multibyte character"
+  edge         | 2           | false            | "at an end of the stream"
+  plain        | 1           | false            | "between ordinary bytes"
 }
 
 pub data Spot { sender: Side, offset: Size, kind: Kind }
@@ -33,6 +35,38 @@ fn kind_between(before: u8, after: u8) -> Kind {
 const kinds: List<Kind> =
   List.filled_by(256 * 256, pair => kind_between(u8(pair / 256), u8(pair % 256)))
 
+// Both ends are included, and either may be outside the stream.
+pub data Span { from: Int, to: Int }
+pub const everywhere = Span { from: 0, to: Int.max_value() }
+
+// The places that a sweep is for. A side that's none is off.
+pub data Choice {
+  client: Span? = everywhere,
+  server: Span? = everywhere,
+  only_awkward: Bool = false,
+}
+
+pub fn Choice.span(self, sender: Side) -> Span? {
+  if sender is :client { @client } else { @server }
+}
+
+fn Choice.has(self, spot: Spot) -> Bool {
+  span = @span(spot.sender) else return false
+  span.from <= spot.offset <= span.to and (spot.kind.is_awkward or not @only_awkward)
+}
+
+// Which places a survey keeps.
+pub type Aim = sample(seed: Int) | chosen(Choice)
+
+// `omitted` counts the chosen places that there was no room for.
+pub data Found { spots: List<Spot> = [], omitted: Size = 0 }
+
+pub fn Found.count(self) -> Int { @spots.size + @omitted }
+
+fn Found.add(edit self, spot: Spot) {
+  if @spots.size < max_chosen { @spots.push(spot) } else { @omitted += 1 }
+}
+
 type Sample { offsets: List<Size> = [], seen: Size = 0 }
 
 fn Sample.offer(edit self, offset: Size, edit rng: random.Rng) {
@@ -42,22 +76,29 @@ fn Sample.offer(edit self, offset: Size, edit rng: random.Rng) {
   if slot < max_kept { @offsets[slot] = offset }
 }
 
-pub type Survey {
-  sender: Side,
-  rng: random.Rng,
-  samples: List<Sample>,  // one for each Kind
-  size: Size = 0,
-  last_byte: u8? = none,
-}
+type Keeper =
+  | sampling(rng: random.Rng, samples: List<Sample>)  // one sample for each Kind
+  | choosing(choice: Choice, found: Found)
 
-pub fn Survey.new(sender: Side, seed: Int) -> Survey {
-  Survey { sender, rng: random.stream(seed, Int(sender)), samples: Kind.all.map(_ => Sample {}) }
+pub type Survey { sender: Side, keeper: Keeper, size: Size = 0, last_byte: u8? = none }
+
+pub fn Survey.new(sender: Side, aim: Aim) -> Survey {
+  keeper: Keeper = match aim {
+    :sample(seed) => :sampling(random.stream(seed, Int(sender)), Kind.all.map(_ => Sample {}))
+    :chosen(choice) => :choosing(choice, Found {})
+  }
+
+  Survey { sender, keeper }
 }
 
 pub fn Survey.observe(edit self, bytes: [u8]) {
   for byte in bytes {
     if @last_byte is some(before) {
-      @samples[Int(kinds[Int(before) * 256 + byte])].offer(@size, edit @rng)
+      spot = Spot { sender: @sender, offset: @size, kind: kinds[Int(before) * 256 + byte] }
+      match edit @keeper {
+        :sampling(rng, samples) => samples[Int(spot.kind)].offer(spot.offset, edit rng)
+        :choosing(choice, found) => if choice.has(spot) { found.add(spot) }
+      }
     }
 
     @last_byte = byte
@@ -65,15 +106,23 @@ pub fn Survey.observe(edit self, bytes: [u8]) {
   }
 }
 
+// The spots are in the stream's order.
+pub fn Survey.found(self) -> Found {
+  match @keeper {
+    :sampling(_, samples) => Found { spots: @sampled_spots(samples) }
+    :choosing(_, found) => found
+  }
+}
+
 // Returns the sampled places and both ends of the stream, in order.
-pub fn Survey.spots(self) -> List<Spot> {
+fn Survey.sampled_spots(self, samples: [Sample]) -> List<Spot> {
   var spots: List<Spot> = [Spot { sender: @sender, offset: 0, kind: :edge }]
   if @size > 0 {
     spots.push(Spot { sender: @sender, offset: @size, kind: :edge })
   }
 
   for kind in Kind.all {
-    for offset in @samples[Int(kind)].offsets { spots.push(Spot { sender: @sender, offset, kind }) }
+    for offset in samples[Int(kind)].offsets { spots.push(Spot { sender: @sender, offset, kind }) }
   }
 
   spots.sorted_by(spot => spot.offset)

@@ -1,7 +1,7 @@
 fn spots_of(chunks: [List<u8>]) -> List<Spot> {
-  var survey = Survey(:client, 1)
+  var survey = Survey(:client, :sample(1))
   for chunk in chunks { survey.observe(chunk) }
-  survey.spots()
+  survey.found().spots
 }
 
 fn offsets(stream: [u8], kind: Kind) -> List<Size> {
@@ -32,4 +32,43 @@ test "a long stream keeps its earliest spots, some late ones, and the rare kinds
   expect numbers[127] == 128
   expect 40 < numbers.count(offset => offset > 25_000) < 90
   expect offsets(stream, :character) == [50_001]
+}
+
+fn chosen_in(chunks: [List<u8>], sender: Side, choice: Choice) -> Found {
+  var survey = Survey(sender, :chosen(choice))
+  for chunk in chunks { survey.observe(chunk) }
+  survey.found()
+}
+
+type Near = Int where 0 <= it <= 40
+
+test "a choice has exactly the places in its side's span, as a hunt would describe them" (
+  chunks: List<List<u8>>,
+  from: Near,
+  to: Near,
+  only_awkward: Bool,
+) {
+  // A hunt has every place this early in a stream.
+  expected = spots_of(chunks).filter(spot => {
+    from <= spot.offset <= to
+      and spot.kind is not :edge
+      and not (only_awkward and spot.kind is :plain)
+  })
+
+  choice = Choice { client: Span { from, to }, server: none, only_awkward }
+  expect chosen_in(chunks, :client, choice) == Found { spots: expected }
+  expect chosen_in(chunks, :server, choice) == Found {}
+}
+
+test "every awkward place is chosen, however late it comes" {
+  stream = "é 12\r\n".repeat(1000)
+  found = chosen_in([copy stream.bytes], :server, Choice { only_awkward: true })
+  expect found.spots.map(spot => Int(spot.offset))
+    == List.filled_by(4000, at => at / 4 * 7 + [1, 4, 5, 6][at % 4])
+}
+
+test "chosen places beyond the limit are only counted" {
+  (size, omitted) = each((100_001, 0), (100_002, 1), (300_000, 199_999))
+  found = chosen_in([List.filled(size, u8('x'))], :client, Choice {})
+  expect found.spots.size == 100_000 and found.omitted == omitted and found.count() == size - 1
 }
