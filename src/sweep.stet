@@ -1,0 +1,42 @@
+// Turns the chosen places of an uncut run into plans that try them all, and says which were
+// covered.
+import ./plan { Action, Cut, Plan, Side }
+import ./survey { Choice, Spot }
+
+pub type Batch = Int where 1 <= it <= 100
+
+// `action` is the cut to make at each place.
+pub data Sweep { choice: Choice = Choice {}, action: Action = :pause(20), batch: Batch = 16 }
+
+pub fn Sweep.cut_at(self, spot: Spot) -> Cut {
+  Cut { sender: spot.sender, offset: spot.offset, action: @action }
+}
+
+// Deals the spots around the plans like cards, which keeps neighbors apart.
+pub fn Sweep.make_plans(self, spots: [Spot]) -> List<Plan> {
+  batch = if @action is :close { 1 } else { @batch }  // A close hides whatever follows it.
+  var plans = List.filled(spots.size.ceil_div(batch), Plan {})
+  for at, spot in spots { plans[at % plans.size].cuts.push(@cut_at(spot)) }
+  plans
+}
+
+// How many of a side's places were chosen, and those of them that aren't covered.
+pub data Coverage { side: Side, chosen: Int, missed: List<Spot> }
+
+// `passed_cuts` are the cuts that were made in runs that passed.
+pub fn Sweep.coverage(self, side: Side, spots: [Spot], passed_cuts: Set<Cut>) -> Coverage {
+  Coverage {
+    side,
+    chosen: spots.count(spot => spot.sender == side),
+    missed: spots.filter(spot => spot.sender == side and not passed_cuts.has(@cut_at(spot))),
+  }
+}
+
+const max_missed_shown = 5
+
+pub fn Coverage.line(self) -> Text {
+  score = "covered {@side.name} {@chosen - @missed.size}/{@chosen}"
+  if @missed.is_empty() { return score }
+  lowest = @missed.first_items(max_missed_shown).map(spot => "{spot.offset}")
+  "{score} missed {lowest.join(" ")}"
+}
