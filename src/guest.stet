@@ -5,10 +5,9 @@
 import net
 import tasks
 import server/listener
-import ./lobby { Assignment, Guest }
+import ./lobby { Assignment, Guest, Results }
 import ./plan { Side }
 import ./pump
-import ./survey { Found }
 
 // A receiver that stops reading may be the very bug that's being hunted.
 const max_write_stall = 1h
@@ -64,9 +63,9 @@ fn take_part(edit connection: listener.Connection, side: Side, guest: Guest) {
 
   assignment = wait_for_run(edit connection, guest) else return
   lobby.start_sending(assignment)
-  found =
+  results =
     tasks.cancel_when(() => relay(edit connection, side, assignment), () => wait_for_release(guest))
-  guest.finish_sending(assignment, found)
+  guest.finish_sending(assignment, results)
   discard_input(edit connection, guest)
 }
 
@@ -84,8 +83,7 @@ fn wait_for_run(edit connection: listener.Connection, guest: Guest) -> Assignmen
   none
 }
 
-// Returns the places where the caller's stream could be cut, if the run is being surveyed.
-fn relay(edit connection: listener.Connection, side: Side, assignment: Assignment) -> Found {
+fn relay(edit connection: listener.Connection, side: Side, assignment: Assignment) -> Results {
   // The other end gets "go", and then this side's stream with this side's cuts.
   claim never uses network except [say_go, pump.carry, Net.reset_on_close]
   claim say_go.calls.size <= 1 and pump.carry.calls.size <= 1
@@ -98,14 +96,16 @@ fn relay(edit connection: listener.Connection, side: Side, assignment: Assignmen
   receiver = assignment.receiver.socket
   Net.reset_on_close(receiver)  // Even if the relay is killed, a part mustn't pass for the whole.
 
-  var survey = assignment.survey
+  var survey = assignment.survey, results = Results {}
   tasks.idle_write_timeout(max_write_stall, () => {
     if say_go(receiver) {
-      pump.carry(edit connection, receiver, assignment.plan.cuts_for(side), edit survey)
+      results.made =
+        pump.carry(edit connection, receiver, assignment.plan.cuts_for(side), edit survey)
     }
   })
 
-  survey.map(done => done.found()) else Found {}
+  if survey is some(done) { results.found = done.found() }
+  results
 }
 
 fn say_go(socket: net.ConnId) -> Bool { Net.write(socket, "go\n") is :sent }

@@ -6,7 +6,8 @@ import codec
 import net
 import shared_state { SharedState, Table, Tx, Visitor }
 import tasks
-import ./plan { Plan, Side }
+import ./plan { Cut, Plan, Side }
+import ./pump { MadeCut }
 import ./survey { Aim, Found, Survey }
 
 const hunt_changed = tasks.Notify.new()
@@ -30,12 +31,21 @@ type Stage = between_runs | announced(Order) | started(Run)
 // A run with an `aim` also looks for places to cut.
 pub data Order { plan: Plan, aim: Aim? = none }
 
+// What was learned by carrying a direction: where it could be cut, and where it was.
+pub data Results { found: Found = Found {}, made: List<MadeCut> = [] }
+
+fn Results.add(edit self, other: Results) {
+  @found.spots.extend(other.found.spots)
+  @found.omitted += other.found.omitted
+  @made.extend(other.made)
+}
+
 type Run {
   order: Order,
   client: Caller,
   server: Caller,
-  sending: List<Int>,  // the callers whose direction hasn't ended
-  found: Found = Found {},
+  sending: List<Int>,             // the callers whose direction hasn't ended
+  results: Results = Results {},  // of the directions that have ended
   is_stopped: Bool = false,
 }
 
@@ -130,13 +140,12 @@ spec fn spares_others(before: Hunt, after: Hunt, id: Int) -> Bool {
   }
 }
 
-fn Hunt.finish_sending(edit self, id: Int, found: Found) {
+fn Hunt.finish_sending(edit self, id: Int, results: Results) {
   claim spares_others(old self, self, id) and not is_sending(self, id)
 
   if edit @stage is :started(run) and run.sending.has(id) {
     run.sending.retain(sender => sender != id)
-    run.found.spots.extend(found.spots)
-    run.found.omitted += found.omitted
+    run.results.add(results)
   }
 }
 
@@ -149,11 +158,16 @@ fn Hunt.leave(edit self, id: Int) {
 
   if @client?.id == id { @client = none }
   if @server?.id == id { @server = none }
-  @finish_sending(id, Found {})
+  @finish_sending(id, Results {})
 }
 
 fn Hunt.stop_run(edit self) {
   if edit @stage is :started(run) { run.is_stopped = true }
+}
+
+fn Hunt.results(self) -> read Results {
+  :started(run) = @stage else panic("a run has taken place")
+  run.results
 }
 
 fn Hunt.is_quiet(self) -> Bool { @stage is :started(run) and run.sending.is_empty() }
@@ -253,10 +267,14 @@ pub fn Host.end_run(self, grace: Duration) {
 // Returns what the last run's survey found, with the client's spots first, whichever side ended
 // first.
 pub fn Host.found(self) -> Found {
-  shared_state.read(Hunts, lobby => {
-    :started(run) = lobby.hunts.at(@key).stage else panic("a run has taken place")
-    Found { spots: run.found.spots.sorted_by(spot => Int(spot.sender)), omitted: run.found.omitted }
-  })
+  found = shared_state.read(Hunts, lobby => lobby.hunts.at(@key).results().found)
+  Found { ..found, spots: found.spots.sorted_by(spot => Int(spot.sender)) }
+}
+
+// Returns the cuts that the last run had made by `time`. The run has to have ended.
+pub fn Host.cuts_made_by(self, time: MonotonicTime) -> List<Cut> {
+  made = shared_state.read(Hunts, lobby => lobby.hunts.at(@key).results().made)
+  made.filter(one => one.time <= time).map(one => one.cut)
 }
 
 fn Host.wait_for_quiet(self, timeout: Duration) {
@@ -304,9 +322,9 @@ pub fn start_sending(assignment: Assignment) {
 }
 
 // The receiver's socket has to have been shut down or reset by now, unless it's lost.
-pub fn Guest.finish_sending(self, assignment: Assignment, found: Found) {
+pub fn Guest.finish_sending(self, assignment: Assignment, results: Results) {
   shared_state.change(Hunts, (lobby, tx) => {
     lobby.receiving.remove(assignment.receiver.id)
-    lobby.update(edit tx, @key, hunt => hunt.finish_sending(@id, found))
+    lobby.update(edit tx, @key, hunt => hunt.finish_sending(@id, results))
   })
 }

@@ -12,8 +12,19 @@ const max_chunk_size = 64 << 10
 // Why a direction ended, other than by a cut.
 type Ending = sender_closed | sender_lost | receiver_lost | stopped
 
+// A close is made when the stream reaches it. A pause is made when it has been waited out and its
+// sender has sent a further byte, since until then it has split nothing.
+pub data MadeCut { cut: Cut, time: MonotonicTime }
+
 // The receiver's socket, and all that has been handed to it.
-type Outlet { socket: net.ConnId, written: ProofOnly<List<u8>> = proof_only([]) }
+type Outlet {
+  socket: net.ConnId,
+  written: ProofOnly<List<u8>> = proof_only([]),
+  waited: List<Cut> = [],  // the pauses since the last byte
+  made: List<MadeCut> = [],
+}
+
+fn Outlet.record(edit self, cut: Cut) { @made.push(MadeCut { cut, time: Clock.monotonic() }) }
 
 fn Outlet.write(edit self, bytes: [u8]) {
   claim @written == old @written + bytes
@@ -23,6 +34,10 @@ fn Outlet.write(edit self, bytes: [u8]) {
   claim (fails :receiver_lost) == (Net.write returned :closed)
 
   @written = proof_only(@written + bytes)
+
+  // These are timed before the write, which may bring on the report.
+  for pause in replace(edit @waited, []) { @record(pause) }
+
   match Net.write(@socket, bytes) {
     :sent => {}
     :closed => fail Ending.receiver_lost
@@ -48,13 +63,13 @@ spec fn is_complete() -> Bool {
 
 spec fn is_receiver_gone() -> Bool { Outlet.write failed :receiver_lost }
 
-// A survey, if there is one, is shown all that's read.
+// Returns the cuts that it made. A survey, if there is one, is shown all that's read.
 pub fn carry(
   edit sender: listener.Connection,
   receiver: net.ConnId,
   cuts: [Cut],
   edit survey: Survey?,
-) {
+) -> List<MadeCut> {
   proved require is_in_stream_order(cuts)
 
   // The receiver only sees a clean end if the stream is complete. Any other is reset, unless the
@@ -86,12 +101,16 @@ pub fn carry(
   deliver(edit sender, edit outlet, cuts, edit survey) catch ending {
     match ending {
       :sender_closed => {}
-      :sender_lost | :stopped => return net.reset(receiver)  // A part mustn't pass for the whole.
-      :receiver_lost => return
+      :sender_lost | :stopped => {
+        net.reset(receiver)  // A part mustn't pass for the whole.
+        return outlet.made
+      }
+      :receiver_lost => return outlet.made
     }
   }
 
   Net.shutdown(receiver)
+  outlet.made
 }
 
 // Returns when it reaches a close.
@@ -149,8 +168,11 @@ fn deliver(
     }
 
     match cut.action {
-      :pause(ms) => outlet.pause_at(cut.offset, ms)
-      :close => return
+      :pause(ms) => {
+        outlet.pause_at(cut.offset, ms)
+        outlet.waited.push(cut)
+      }
+      :close => return outlet.record(cut)
     }
   }
 
