@@ -1,13 +1,15 @@
 // Serves a hunt's control connection: it announces each run, and reads the client's report of it.
+// A sweep and a replay are served in the same way.
 import net
 import server/listener
 import ./command { Job }
 import ./journal { Entry, Journal, Verdict }
 import ./lobby { Host, Order }
-import ./plan { Plan, uncut }
+import ./plan { Cut, Plan, uncut }
 import ./planner { Menu }
 import ./search { Finding, Repeats, is_true_of }
 import ./survey { Spot }
+import ./sweep { Coverage, Sweep }
 
 const max_report_size = 64
 const max_report_wait = 1h
@@ -15,28 +17,36 @@ const max_report_wait = 1h
 // A report can overtake the run's last bytes, so those get this long to arrive.
 const grace = 500ms
 
-// The client broke the protocol, which ends its hunt.
-type Misstep = not_a_report | unasked | too_early
+// The client broke the protocol, or asked for a sweep that can't be made. That ends its hunt.
+type Misstep = not_a_report | unasked | too_early | no_places | too_many_places(count: Int)
 
 // A hunt as its client sees it. `runs` has each plan that it was told of, with its report.
-type Session { host: Host, runs: ProofOnly<List<Entry>> = proof_only([]) }
+type Session {
+  host: Host,
+  runs: ProofOnly<List<Entry>> = proof_only([]),
+  passed_cuts: Set<Cut> = Set(),  // those that a run which passed had made when its report came
+}
 
 pub fn serve(edit connection: listener.Connection, job: Job) {
   // The client gets the job that it asked for, and a finding from nothing else.
   claim before Session.hunt(_, _, menu, repeats) { job == :hunt(menu, repeats) }
+  claim before Session.sweep(_, _, sweep, repeats) { job == :sweep(sweep, repeats) }
   claim before Session.replay(_, _, recipe, repeats) { job == :replay(recipe, repeats) }
-  claim never uses Session.send_finding except [Session.hunt, Session.replay]
+  claim never uses Session.send_finding except [Session.hunt, Session.sweep, Session.replay]
 
   var session = Session { host: lobby.open_hunt() }
   connection.send("key {session.host.key}\n")
   match job {
     :hunt(menu, repeats) => session.hunt(edit connection, menu, repeats)
+    :sweep(sweep, repeats) => session.sweep(edit connection, sweep, repeats)
     :replay(recipe, repeats) => session.replay(edit connection, recipe, repeats)
   } catch Misstep(misstep) {
     connection.send(match misstep {
       :not_a_report => "error expected pass or fail\n"
       :unasked => "error a report came before its run\n"
       :too_early => "error the client and the server haven't both dialed in\n"
+      :no_places => "error no places\n"
+      :too_many_places(count) => "error too many places {count}\n"
     })
   }
 }
@@ -60,6 +70,27 @@ fn Session.hunt(edit self, edit connection: listener.Connection, menu: Menu, rep
   plans = planner.make_plans(menu, spots)
   finding = @explore(edit connection, edit log, plans, repeats)
   @send_finding(edit connection, finding, spots)
+}
+
+fn Session.sweep(edit self, edit connection: listener.Connection, sweep: Sweep, repeats: Repeats) {
+  proved require @runs.is_empty()
+
+  var log = journal.new()
+  verdict =
+    log.run(uncut(), plan => @run(edit connection, Order { plan, aim: :chosen(sweep.choice) }))
+  if verdict is :failed { return @send_finding(edit connection, :broken(uncut()), []) }
+
+  found = @host.found()
+  if found.count() == 0 { fail Misstep.no_places }
+  if found.count() > survey.max_chosen { fail Misstep.too_many_places(found.count()) }
+
+  spots = found.spots
+  finding = @explore(edit connection, edit log, sweep.make_plans(spots), repeats)
+  is_partial = finding is :clean and not spots.all(spot => sweep.is_covered(spot, @passed_cuts))
+  @send_finding(edit connection, if is_partial { :partial } else { finding }, spots)
+  for side in sweep.choice.sides() {
+    send_coverage(edit connection, sweep.coverage(side, spots, @passed_cuts))
+  }
 }
 
 fn Session.explore(
@@ -120,6 +151,10 @@ fn Session.send_finding(
   }
 }
 
+fn send_coverage(edit connection: listener.Connection, coverage: Coverage) {
+  connection.send("{coverage.line()}\n")
+}
+
 fn Session.run(edit self, edit connection: listener.Connection, order: Order) -> Verdict {
   claim if succeeds {
     @runs == old @runs + [Entry { plan: order.plan, verdict: result }]
@@ -153,9 +188,12 @@ fn Session.run(edit self, edit connection: listener.Connection, order: Order) ->
     else => fail Misstep.not_a_report
   }
 
+  report_time = Clock.monotonic()
+
   // A run that never took place says nothing about its plan.
   if not @host.has_run_started() { fail Misstep.too_early }
   @host.end_run(grace)
+  if verdict is :passed { @passed_cuts.extend(@host.cuts_made_by(report_time)) }
   @runs = proof_only(@runs + [Entry { plan: order.plan, verdict }])
   verdict
 }

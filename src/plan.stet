@@ -64,12 +64,16 @@ pub fn parse_pause(word: Str) -> PauseMs? {
   PauseMs.of(try (try word.strip_suffix("ms")).parse_digits(10))
 }
 
+pub fn parse_action(word: Str) -> Action? {
+  if word == "close" { :close } else { :pause(try parse_pause(word)) }
+}
+
 // Reads one word of a recipe, such as "client:12:20ms" or "server:0:close".
 pub fn parse_cut(word: Str) -> Cut? {
   [sender, offset, action] = word.split(':').list() else return none
   Cut {
     sender: try Side.from_name(sender),
     offset: try Size.of(try offset.parse_digits(10)),
-    action: if action == "close" { :close } else { :pause(try parse_pause(action)) },
+    action: try parse_action(action),
   }
 }

@@ -9,6 +9,7 @@ pub type Finding =
   | reliable(recipe: Plan)
   | flaky(recipe: Plan, failures: Int, runs: Int)
   | broken(suspect: Plan)  // An uncut run failed, either at the start or after `suspect` did.
+  | partial                // No run of a sweep failed, but some of its places aren't covered.
   | clean
 
 pub fn Finding.line(self) -> Text {
@@ -16,6 +17,7 @@ pub fn Finding.line(self) -> Text {
     :reliable(recipe) => "reliable {recipe.recipe()}"
     :flaky(recipe, failures, runs) => "flaky {failures}/{runs} {recipe.recipe()}"
     :broken(suspect) => "broken {suspect.recipe()}"
+    :partial => "partial"
     :clean => "clean"
   }
 }
@@ -50,7 +52,7 @@ pub spec fn is_true_of(finding: Finding, entries: [Entry], repeats: Int) -> Bool
       and runs == failures + times(entries, recipe, :passed)
     :broken(_) =>
       entries.last() is some(last) and last.plan.cuts.is_empty() and last.verdict is :failed
-    :clean => all_passed(entries)
+    :partial | :clean => all_passed(entries)
   }
 }
 
@@ -226,7 +228,7 @@ pub fn explore<E>(
         best = finding
         most_failures = failures
       }
-      :clean => panic("a narrowed recipe has failed at least once")
+      :partial | :clean => panic("a narrowed recipe has failed at least once")
     }
 
     suspects += 1

@@ -46,9 +46,12 @@ pub data Choice {
   only_awkward: Bool = false,
 }
 
-pub fn Choice.span(self, sender: Side) -> Span? {
+fn Choice.span(self, sender: Side) -> Span? {
   if sender is :client { @client } else { @server }
 }
+
+// Returns the sides that aren't off, the client first.
+pub fn Choice.sides(self) -> List<Side> { Side.all.filter(side => @span(side) is not none) }
 
 fn Choice.has(self, spot: Spot) -> Bool {
   span = @span(spot.sender) else return false

@@ -8,7 +8,7 @@ pub type Batch = Int where 1 <= it <= 100
 // `action` is the cut to make at each place.
 pub data Sweep { choice: Choice = Choice {}, action: Action = :pause(20), batch: Batch = 16 }
 
-pub fn Sweep.cut_at(self, spot: Spot) -> Cut {
+fn Sweep.cut_at(self, spot: Spot) -> Cut {
   Cut { sender: spot.sender, offset: spot.offset, action: @action }
 }
 
@@ -20,15 +20,19 @@ pub fn Sweep.make_plans(self, spots: [Spot]) -> List<Plan> {
   plans
 }
 
+// `passed_cuts` are the cuts that were made in runs that passed.
+pub fn Sweep.is_covered(self, spot: Spot, passed_cuts: Set<Cut>) -> Bool {
+  passed_cuts.has(@cut_at(spot))
+}
+
 // How many of a side's places were chosen, and those of them that aren't covered.
 pub data Coverage { side: Side, chosen: Int, missed: List<Spot> }
 
-// `passed_cuts` are the cuts that were made in runs that passed.
 pub fn Sweep.coverage(self, side: Side, spots: [Spot], passed_cuts: Set<Cut>) -> Coverage {
   Coverage {
     side,
     chosen: spots.count(spot => spot.sender == side),
-    missed: spots.filter(spot => spot.sender == side and not passed_cuts.has(@cut_at(spot))),
+    missed: spots.filter(spot => spot.sender == side and not @is_covered(spot, passed_cuts)),
   }
 }
 
