@@ -68,7 +68,8 @@ fn audit(transcript: Transcript, repeats: Int) {
 type Health = sound | dead | dies_after_first_run
 
 test "whatever the client reports, the finding is true of it" with scenarios {
-  command = each("hunt tries=3 repeats=3", "replay repeats=3 server:1:close")
+  command =
+    each("hunt tries=3 repeats=3", "sweep batch=2 repeats=3", "replay repeats=3 server:1:close")
   health = each(Health.all)
   with_relay(() => {
     // Each bit says whether a run with cuts fails, and they start again after five runs.

@@ -1,8 +1,8 @@
 // Scenes that play whole sweeps.
 import net
 import tasks
-import server/scenarios
-import ./harness { Heard, dial, listen_to, put, read_line, with_relay }
+import server/scenarios { wait }
+import ./harness { Heard, dial, listen_to, put, read_line, start_run, with_relay }
 
 // A run that has started. The first, which is uncut, has the number 0.
 data Turn { number: Int, recipe: Text, client: net.Conn, server: net.Conn }
@@ -167,5 +167,149 @@ test "a sweep ends after its first run if that fails, or has no places" with sce
     for command in ["sweep", "sweep client=10-20 server=off"] {
       expect play(command, turn => not turn.ask()) == Transcript { closing_lines: ["broken uncut"] }
     }
+  })
+}
+
+test "the limit of 100,000 places is on both sides together" with scenarios {
+  (size, answer) = each((99_998, "run client:1:20ms"), (99_999, "error too many places 100001"))
+  with_relay(() => {
+    run = start_run("sweep batch=1")
+    _ = send_all(run.client, run.server, "x".repeat(size))
+    _ = send_all(run.server, run.client, "OK\r\n")
+    put(run.control, "pass\n")
+    expect read_line(run.control) == answer
+  })
+}
+
+test "every cut of a recipe gets its note, however late in the stream" with scenarios {
+  with_relay(() => {
+    transcript = play("sweep client=4990-5010 server=1-1", turn => {
+      turn.ask("7".repeat(5001))
+        and not (turn.recipe.contains("client:4999:") and turn.recipe.contains("server:1:"))
+    })
+
+    expect transcript.closing_lines[..3] == [
+      "reliable client:4999:20ms server:1:20ms",
+      "note client:4999:20ms is inside a number",
+      "note server:1:20ms is between ordinary bytes",
+    ]
+  })
+}
+
+test "a sweep stops at its third flaky recipe, or at a broken server" with scenarios {
+  with_relay(() => {
+    // Each plan fails once, and then passes five times before the uncut run.
+    flaky = play("sweep batch=1", turn => turn.ask() and turn.number % 7 != 1)
+    expect flaky.closing_lines == [
+      "flaky 1/6 client:1:20ms",
+      "covered client 3/9 missed 4 5 6 7 8",
+      "covered server 0/3 missed 1 2 3",
+    ]
+
+    broken = play("sweep batch=1 client=off", turn => turn.ask() and turn.number < 2)
+    expect broken.closing_lines == ["broken server:2:20ms", "covered server 1/3 missed 2 3"]
+  })
+}
+
+test "a cut isn't made by a byte that's sent after the report" with scenarios {
+  cut = each("20ms", "close")
+  with_relay(() => {
+    run = start_run("sweep server=off client=2-2 cut={cut}")
+    _ = send_all(run.client, run.server, "abc")
+    put(run.control, "pass\n")
+    expect read_line(run.control) == "run client:2:{cut}"
+
+    (client, _server) = (dial("client {run.key}"), dial("server {run.key}"))
+    put(client, if cut == "close" { "a" } else { "ab" })
+    wait(1s)
+    put(run.control, "pass\n")
+    wait(1ms)
+    put(client, "c")
+    expect listen_to(run.control).text == "partial\ncovered client 0/1 missed 2\n"
+  })
+}
+
+test "a cut that was made still counts if its sender then resets" with scenarios {
+  with_relay(() => {
+    transcript = play("sweep server=off", turn => {
+      if turn.number == 0 { return turn.ask("abcd") }
+      put(turn.client, "ab")
+      wait(1s)
+      net.reset(turn.client)
+      true
+    })
+
+    expect transcript.closing_lines == ["partial", "covered client 1/3 missed 2 3"]
+  })
+}
+
+test "sweeps that run at once each cover only their own places" with scenarios {
+  with_relay(() => {
+    lines = tasks.map(["abcd", "ab", "", "abc"], later => {
+      play(
+        "sweep server=off batch=2",
+        turn => turn.ask(if turn.number == 0 { "abcd" } else { later }),
+      ).closing_lines
+    })
+
+    expect lines == [
+      ["clean", "covered client 3/3"],
+      ["partial", "covered client 1/3 missed 2 3"],
+      ["partial", "covered client 0/3 missed 1 2 3"],
+      ["partial", "covered client 2/3 missed 3"],
+    ]
+  })
+}
+
+type Length = Int where 0 <= it <= 7
+type Tenths = Int where 0 <= it <= 4
+
+// In a run, each side sends so many bytes at once, and the report comes so long afterward.
+data Habit { client: Length, server: Length, report_after: Tenths, passes: Bool }
+type Habits = List<Habit> where 1 <= it.size <= 4
+
+// Follows the ticket's words, and uses none of the relay's code. Pauses take a tenth of a second.
+fn is_made(recipe: Str, side: Str, offset: Int, habit: Habit) -> Bool {
+  sent = if side == "client" { habit.client } else { habit.server }
+  cuts = recipe.words().filter(cut => cut.starts_with(side))
+  if cuts.has("{side}:{offset}:close") { return sent >= offset }
+  earlier_pauses = cuts.find("{side}:{offset}:100ms") else return false
+  earlier_pauses + 1 <= habit.report_after and sent > offset
+}
+
+test "whatever the runs do, a place is covered just if one that passed made its cut in time" (
+  habits: Habits,
+  batch: Tenths,
+  closes: Bool,
+) with scenarios {
+  first = Habit { client: 7, server: 4, report_after: 0, passes: true }
+  with_relay(() => {
+    var passed = List<(Text, Habit)>(), has_failed = false
+    command = "sweep repeats=2 batch={batch + 1} cut={if closes { "close" } else { "100ms" }}"
+    transcript = play(command, turn => {
+      habit = if turn.number == 0 { first } else { habits[turn.number % habits.size] }
+      put(turn.client, "x".repeat(habit.client))
+      put(turn.server, "x".repeat(habit.server))
+      _ = tasks.sleep(100ms * habit.report_after + 50ms)
+      if habit.passes { passed.push((turn.recipe, habit)) } else { has_failed = true }
+      habit.passes
+    })
+
+    var expected = List<Text>()
+    for (side, chosen) in [("client", 6), ("server", 3)] {
+      missed = List
+        .filled_by(chosen, at => at + 1)
+        .filter(offset => not passed.any(((recipe, habit)) => is_made(recipe, side, offset, habit)))
+      var line = "covered {side} {chosen - missed.size}/{chosen}"
+      if not missed.is_empty() { line.add(" missed") }
+      for offset in missed.first_items(5) { line.add(" {offset}") }
+      expected.push(line)
+    }
+
+    finding = transcript.closing_lines[0]
+    is_whole = expected.all(line => not line.contains("missed"))
+    expect transcript.closing_lines.last_items(2) == expected
+    expect (finding == "clean") == (not has_failed and is_whole)
+    expect (finding == "partial") == (not has_failed and not is_whole)
   })
 }
