@@ -79,29 +79,13 @@ fn Sample.offer(edit self, offset: Size, edit rng: random.Rng) {
   if slot < max_kept { @offsets[slot] = offset }
 }
 
-type Keeper =
-  | sampling(rng: random.Rng, samples: List<Sample>)  // one sample for each Kind
-  | choosing(choice: Choice, found: Found)
+type Stream { sender: Side, size: Size = 0, last_byte: u8? = none }
 
-pub type Survey { sender: Side, keeper: Keeper, size: Size = 0, last_byte: u8? = none }
-
-pub fn Survey.new(sender: Side, aim: Aim) -> Survey {
-  keeper: Keeper = match aim {
-    :sample(seed) => :sampling(random.stream(seed, Int(sender)), Kind.all.map(_ => Sample {}))
-    :chosen(choice) => :choosing(choice, Found {})
-  }
-
-  Survey { sender, keeper }
-}
-
-pub fn Survey.observe(edit self, bytes: [u8]) {
+// Visits the place before each of the stream's next bytes, apart from its very first.
+fn Stream.scan(edit self, bytes: [u8], visit: fn(Spot)) {
   for byte in bytes {
     if @last_byte is some(before) {
-      spot = Spot { sender: @sender, offset: @size, kind: kinds[Int(before) * 256 + byte] }
-      match edit @keeper {
-        :sampling(rng, samples) => samples[Int(spot.kind)].offer(spot.offset, edit rng)
-        :choosing(choice, found) => if choice.has(spot) { found.add(spot) }
-      }
+      visit(Spot { sender: @sender, offset: @size, kind: kinds[Int(before) * 256 + byte] })
     }
 
     @last_byte = byte
@@ -109,16 +93,39 @@ pub fn Survey.observe(edit self, bytes: [u8]) {
   }
 }
 
+type Keeper =
+  | sampling(rng: random.Rng, samples: List<Sample>)  // one sample for each Kind
+  | choosing(choice: Choice, found: Found)
+
+pub type Survey { stream: Stream, keeper: Keeper }
+
+pub fn Survey.new(sender: Side, aim: Aim) -> Survey {
+  keeper: Keeper = match aim {
+    :sample(seed) => :sampling(random.stream(seed, Int(sender)), Kind.all.map(_ => Sample {}))
+    :chosen(choice) => :choosing(choice, Found {})
+  }
+
+  Survey { stream: Stream { sender }, keeper }
+}
+
+pub fn Survey.observe(edit self, bytes: [u8]) {
+  match edit @keeper {
+    :sampling(rng, samples) =>
+      @stream.scan(bytes, spot => samples[Int(spot.kind)].offer(spot.offset, edit rng))
+    :choosing(choice, found) => @stream.scan(bytes, spot => if choice.has(spot) { found.add(spot) })
+  }
+}
+
 // The spots are in the stream's order.
 pub fn Survey.found(self) -> Found {
   match @keeper {
-    :sampling(_, samples) => Found { spots: @sampled_spots(samples) }
+    :sampling(_, samples) => Found { spots: @stream.sampled_spots(samples) }
     :choosing(_, found) => found
   }
 }
 
 // Returns the sampled places and both ends of the stream, in order.
-fn Survey.sampled_spots(self, samples: [Sample]) -> List<Spot> {
+fn Stream.sampled_spots(self, samples: [Sample]) -> List<Spot> {
   var spots: List<Spot> = [Spot { sender: @sender, offset: 0, kind: :edge }]
   if @size > 0 {
     spots.push(Spot { sender: @sender, offset: @size, kind: :edge })
