@@ -12,7 +12,8 @@ pub const options: listener.Options = listener.Options {
   shutdown_timeout: 4s,
   files_per_connection: 0,
   memory_per_connection: 512 << 10,
-  limits: tasks.Limits { cpu: :per_slice(10s), memory: 16 << 20 },
+  // The longest sweep needs about half of this memory, for its places, plans and runs.
+  limits: tasks.Limits { cpu: :per_slice(10s), memory: 64 << 20 },
 }
 
 pub fn handle_connection(edit connection: listener.Connection) {
