@@ -2,6 +2,7 @@
 """A test client and a buggy test server, which hunt for the bug through the relay.
 
     hunt.py PORT                         hunts
+    hunt.py PORT sweep                   tries every place
     hunt.py PORT replay client:8:20ms    sends another command
 
 To test your own code, replace `serve` and `is_served_well`.

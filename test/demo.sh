@@ -20,6 +20,13 @@ test "$(python3 "$demo" "$PORT" replay client:8:200ms | tail -n 1)" = "reliable 
 test "$(python3 "$demo" "$PORT" replay client:7:200ms | tail -n 1)" = "clean"
 test "$(python3 "$demo" "$PORT" hunt split=off stall=off tries=50 | tail -n 1)" = "clean"
 
+python3 "$demo" "$PORT" sweep server=off client=6-9 cut=200ms batch=1 | tail -n 3 > found.txt
+diff - found.txt <<END
+reliable client:8:200ms
+note client:8:200ms is inside a multibyte character
+covered client 2/4 missed 8 9
+END
+
 # People put their own code in the demo, and their bugs needn't be polite ones.
 run_edited() {
   sed "$1" "$demo" > edited.py

@@ -252,6 +252,55 @@ fn many_hunts(port: net.Port) {
   check(findings.all(line => line.starts_with("reliable client:")), "each hunt finds a recipe")
 }
 
+// Plays a sweep in which the client sends `request`, and the report comes the moment that the
+// server has all that it will get. Returns the lines that follow the last run.
+fn play_sweep(port: net.Port, options: Str, request: [u8], passes: fn(Str) -> Bool) -> Text {
+  control = dial(port, "sweep server=off {options}")
+  key = read_line(control).trim_prefix("key ")
+  loop {
+    line = read_line(control)
+    recipe = line.strip_prefix("run ") else return "{line}\n{read_to_end(control).utf8_lossy()}"
+    client = dial(port, "client {key}")
+    server = dial(port, "server {key}")
+    check(read_line(client) == "go" and read_line(server) == "go", "the run starts")
+    var left = recipe.trim_prefix("client:").trim_suffix(":close").to_int() else request.size
+    _ = tasks.all(
+      () => while left > 0 {
+        left -= (server.next() else panic("the stream ended early")).size
+      },
+      () => client.add(request),
+    )
+    control.add(if passes(recipe) { "pass\n" } else { "fail\n" })
+  }
+}
+
+// A report that follows hard on a cut mustn't get in ahead of the record of it.
+fn many_sweeps(port: net.Port) {
+  endings = tasks.map_index(20, at => {
+    cut = if at % 2 == 0 { "close" } else { "1ms" }
+    play_sweep(port, "cut={cut} batch=2", "x".repeat(101), _ => true)
+  })
+
+  check(endings.all(lines => lines == "clean\ncovered client 100/100\n"), "each sweep is clean")
+}
+
+fn large_sweeps(port: net.Port) {
+  stream = List.filled(50_000_000, u8('7'))
+  check(
+    play_sweep(port, "", stream, _ => true) == "error too many places 49999999\n",
+    "all of a large stream's places are counted",
+  )
+  check(
+    play_sweep(port, "client=49999990-60000000", stream, _ => true)
+      == "clean\ncovered client 10/10\n",
+    "a short range works in a large stream",
+  )
+
+  lines =
+    play_sweep(port, "batch=1", stream[..100_001], recipe => recipe != "client:2:20ms").lines()
+  check(lines.last() == "covered client 1/100000 missed 2 3 4 5 6", "100,000 places are allowed")
+}
+
 fn main() {
   program = Env.get("PROGRAM") else panic("PROGRAM isn't set")
   port = settings.port("PORT") else panic("PORT isn't set")
@@ -277,6 +326,8 @@ fn main() {
     redial(port)
     large_streams(port)
     many_hunts(port)
+    many_sweeps(port)
+    large_sweeps(port)
   })
 
   check(exec.stop(relay, :term, 10s) is :exited(0), "the relay stops cleanly")
