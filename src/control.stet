@@ -5,11 +5,11 @@ import server/listener
 import ./command { Job }
 import ./journal { Entry, Journal, Verdict }
 import ./lobby { Host, Order }
-import ./plan { Cut, Plan, uncut }
+import ./plan { Action, Cut, Plan, uncut }
 import ./planner { Menu }
 import ./search { Finding, Repeats, is_true_of }
 import ./survey { Spot }
-import ./sweep { Coverage, Sweep }
+import ./sweep { Coverage, Ledger, Sweep }
 
 const max_report_size = 64
 const max_report_wait = 1h
@@ -24,7 +24,11 @@ type Misstep = not_a_report | unasked | too_early | no_places | too_many_places(
 type Session {
   host: Host,
   runs: ProofOnly<List<Entry>> = proof_only([]),
-  passed_cuts: Set<Cut> = Set(),  // those that a run which passed had made when its report came
+  ledger: Ledger = Ledger(),
+}
+
+spec fn was_cut(ledger: Ledger, spot: Spot, action: Action) -> Bool {
+  ledger.cuts.has(Cut { sender: spot.sender, offset: spot.offset, action })
 }
 
 pub fn serve(edit connection: listener.Connection, job: Job) {
@@ -33,6 +37,7 @@ pub fn serve(edit connection: listener.Connection, job: Job) {
   claim before Session.sweep(_, _, sweep, repeats) { job == :sweep(sweep, repeats) }
   claim before Session.replay(_, _, recipe, repeats) { job == :replay(recipe, repeats) }
   claim never uses Session.send_finding except [Session.hunt, Session.sweep, Session.replay]
+  claim never uses Ledger.add except [Session.run]
 
   var session = Session { host: lobby.open_hunt() }
   connection.send("key {session.host.key}\n")
@@ -73,7 +78,35 @@ fn Session.hunt(edit self, edit connection: listener.Connection, menu: Menu, rep
 }
 
 fn Session.sweep(edit self, edit connection: listener.Connection, sweep: Sweep, repeats: Repeats) {
-  proved require @runs.is_empty()
+  proved require @runs.is_empty() and @ledger.cuts.is_empty()
+  claim never uses network except [Session.run, Session.send_finding, Session.send_coverage]
+
+  // The finding is true of what the client saw and said, for the repeats that it asked for.
+  claim before Session.send_finding(session, _, finding, _) {
+    is_true_of(finding, session.runs, repeats)
+  }
+
+  // It's only clean if no place was left out, and each was cut in a run that passed. If all were,
+  // it isn't partial.
+  claim before Session.send_finding(session, _, finding, spots) {
+    if finding is :clean | :partial {
+      any Host.found(_) returned found { found.spots == spots and found.omitted == 0 }
+        and not spots.is_empty()
+        and (finding is :clean)
+          == every spot in spots { was_cut(session.ledger, spot, sweep.action) }
+    }
+  }
+
+  // A side's line counts all its places, and misses just those that no run which passed has cut.
+  claim before Session.send_coverage(session, _, coverage) {
+    any Host.found(_) returned found {
+      coverage.chosen == found.spots.count(spot => spot.sender == coverage.side)
+        and every spot in found.spots {
+          coverage.missed.has(spot)
+            == (spot.sender == coverage.side and not was_cut(session.ledger, spot, sweep.action))
+        }
+    }
+  }
 
   var log = journal.new()
   verdict =
@@ -86,10 +119,10 @@ fn Session.sweep(edit self, edit connection: listener.Connection, sweep: Sweep, 
 
   spots = found.spots
   finding = @explore(edit connection, edit log, sweep.make_plans(spots), repeats)
-  is_partial = finding is :clean and not spots.all(spot => sweep.is_covered(spot, @passed_cuts))
+  is_partial = finding is :clean and not spots.all(spot => sweep.is_covered(spot, @ledger))
   @send_finding(edit connection, if is_partial { :partial } else { finding }, spots)
   for side in sweep.choice.sides() {
-    send_coverage(edit connection, sweep.coverage(side, spots, @passed_cuts))
+    @send_coverage(edit connection, sweep.coverage(side, spots, @ledger))
   }
 }
 
@@ -103,6 +136,7 @@ fn Session.explore(
   proved require log.entries == @runs and search.all_passed(log.entries)
   claim if succeeds { log.entries == @runs }
   claim if succeeds { is_true_of(result, log.entries, repeats) }
+  claim if succeeds { result is not :partial }
 
   search.explore(edit log, plans, repeats, plan => {
     invariant log.entries == @runs
@@ -151,7 +185,7 @@ fn Session.send_finding(
   }
 }
 
-fn send_coverage(edit connection: listener.Connection, coverage: Coverage) {
+fn Session.send_coverage(self, edit connection: listener.Connection, coverage: Coverage) {
   connection.send("{coverage.line()}\n")
 }
 
@@ -177,6 +211,10 @@ fn Session.run(edit self, edit connection: listener.Connection, order: Order) ->
 
   claim if succeeds { Host.has_run_started returned true }
 
+  // The cuts that the run made go in the ledger just if it passed.
+  claim if succeeds { (Ledger.add called) == (result is :passed) }
+  claim before Ledger.add(_, made) { Host.cuts_made_by returned made }
+
   if has_unread_input(edit connection) { fail Misstep.unasked }
   @host.announce_run(order)
   connection.send("run {order.plan.recipe()}\n")
@@ -193,7 +231,7 @@ fn Session.run(edit self, edit connection: listener.Connection, order: Order) ->
   // A run that never took place says nothing about its plan.
   if not @host.has_run_started() { fail Misstep.too_early }
   @host.end_run(grace)
-  if verdict is :passed { @passed_cuts.extend(@host.cuts_made_by(report_time)) }
+  if verdict is :passed { @ledger.add(@host.cuts_made_by(report_time)) }
   @runs = proof_only(@runs + [Entry { plan: order.plan, verdict }])
   verdict
 }

@@ -93,6 +93,8 @@ fn relay(edit connection: listener.Connection, side: Side, assignment: Assignmen
       and cuts == assignment.plan.cuts_for(side)
   }
 
+  claim result.made.is_empty() or pump.carry returned result.made
+
   receiver = assignment.receiver.socket
   Net.reset_on_close(receiver)  // Even if the relay is killed, a part mustn't pass for the whole.
 

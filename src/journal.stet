@@ -22,9 +22,15 @@ pub fn Journal.run<E>(edit self, plan: Plan, try_plan: fn(Plan) -> Verdict fails
   claim if succeeds { @entries == old @entries + [Entry { plan, verdict: result }] }
 
   verdict = try_plan(plan)
-  @entries = proof_only(@entries + [Entry { plan, verdict }])
-  @counts.increment(Entry { plan, verdict })
+  @add(Entry { plan, verdict })
   verdict
+}
+
+fn Journal.add(edit self, entry: Entry) {
+  claim @entries == old @entries + [entry]
+
+  @entries = proof_only(@entries + [entry])
+  @counts.get_or_insert(entry, 0) += 1
 }
 
 pub fn Journal.count(self, plan: Plan, verdict: Verdict) -> Int {

@@ -40,6 +40,14 @@ fn Results.add(edit self, other: Results) {
   @made.extend(other.made)
 }
 
+fn Results.cuts_made_by(self, time: MonotonicTime) -> List<Cut> {
+  claim every cut: Cut {
+    result.has(cut) == any made in @made { made.cut == cut and made.time <= time }
+  }
+
+  @made.filter(made => made.time <= time).map(made => made.cut)
+}
+
 type Run {
   order: Order,
   client: Caller,
@@ -85,6 +93,7 @@ fn Hunt.start_if_ready(edit self) {
       and run.order == order
       and run.client == client
       and run.server == server
+      and made_cuts(self).is_empty()
       and is_sending(self, client.id)
       and is_sending(self, server.id)
       and @client is none
@@ -140,8 +149,19 @@ spec fn spares_others(before: Hunt, after: Hunt, id: Int) -> Bool {
   }
 }
 
+spec fn made_cuts(hunt: Hunt) -> [MadeCut] {
+  if hunt.stage is :started(run) { run.results.made } else { [] }
+}
+
 fn Hunt.finish_sending(edit self, id: Int, results: Results) {
   claim spares_others(old self, self, id) and not is_sending(self, id)
+
+  // A run only hears of cuts from its own senders.
+  claim if old @stage is :started(run) and run.sending.has(id) {
+    made_cuts(self) == made_cuts(old self) + results.made
+  } else {
+    made_cuts(self) == made_cuts(old self)
+  }
 
   if edit @stage is :started(run) and run.sending.has(id) {
     run.sending.retain(sender => sender != id)
@@ -273,8 +293,7 @@ pub fn Host.found(self) -> Found {
 
 // Returns the cuts that the last run had made by `time`. The run has to have ended.
 pub fn Host.cuts_made_by(self, time: MonotonicTime) -> List<Cut> {
-  made = shared_state.read(Hunts, lobby => lobby.hunts.at(@key).results().made)
-  made.filter(one => one.time <= time).map(one => one.cut)
+  shared_state.read(Hunts, lobby => lobby.hunts.at(@key).results().cuts_made_by(time))
 }
 
 fn Host.wait_for_quiet(self, timeout: Duration) {

@@ -24,7 +24,17 @@ type Outlet {
   made: List<MadeCut> = [],
 }
 
-fn Outlet.record(edit self, cut: Cut) { @made.push(MadeCut { cut, time: Clock.monotonic() }) }
+fn Outlet.record(edit self, cut: Cut) -> ignorable MadeCut {
+  claim result.cut == cut and Clock.monotonic returned result.time
+
+  made = MadeCut { cut, time: Clock.monotonic() }
+  @made.push(made)
+  made
+}
+
+spec fn are_recorded(cuts: [MadeCut]) -> Bool {
+  every made in cuts { Outlet.record returned made }
+}
 
 fn Outlet.write(edit self, bytes: [u8]) {
   claim @written == old @written + bytes
@@ -97,6 +107,10 @@ pub fn carry(
 
   claim before Outlet.write(to, _) { to.socket == receiver }
 
+  // It only tells of the cuts that it recorded as they were made.
+  claim are_recorded(result)
+  claim never uses Outlet.record except [deliver]
+
   var outlet = Outlet { socket: receiver }
   deliver(edit sender, edit outlet, cuts, edit survey) catch ending {
     match ending {
@@ -113,6 +127,15 @@ pub fn carry(
   outlet.made
 }
 
+spec fn has_waited_out(outlet: Outlet, cuts: [Cut]) -> Bool {
+  every cut in outlet.waited {
+    cuts.has(cut)
+      and cut.offset <= outlet.written.size
+      and cut.action is :pause(ms)
+      and Outlet.pause_at(offset: cut.offset, ms: ms) returned _
+  }
+}
+
 // Returns when it reaches a close.
 fn deliver(
   edit sender: listener.Connection,
@@ -121,6 +144,7 @@ fn deliver(
   edit survey: Survey?,
 ) {
   proved require is_in_stream_order(cuts) and outlet.written.is_empty()
+  proved require outlet.waited.is_empty() and outlet.made.is_empty()
 
   // What's written is exactly what was read, and nothing follows a write that may have left a gap.
   claim sender.consumed == old sender.consumed + outlet.written
@@ -152,6 +176,17 @@ fn deliver(
     any cut in cuts { cut.offset == offset and cut.action == :pause(ms) }
   }
 
+  // A pause is only recorded once it's over and a further byte has been read, and a close once all
+  // the bytes before it have been written.
+  claim are_recorded(outlet.made)
+  claim before Outlet.record(to, cut) {
+    cuts.has(cut) and match cut.action {
+      :pause(ms) =>
+        Outlet.pause_at(offset: cut.offset, ms: ms) returned _ and cut.offset < to.written.size
+      :close => cut.offset == to.written.size and Outlet.write never failed
+    }
+  }
+
   // It says truly why it ended.
   claim (fails :sender_closed) == (listener.Connection.read_some failed :closed)
   claim (fails :receiver_lost) == is_receiver_gone()
@@ -161,8 +196,11 @@ fn deliver(
   for at, cut in cuts {
     invariant every earlier in 0..at { cuts[earlier].action is not :close }
     invariant every later in at..cuts.size { delivered <= cuts[later].offset }
+    invariant delivered == outlet.written.size and has_waited_out(outlet, cuts)
 
     while delivered < cut.offset {
+      invariant delivered == outlet.written.size <= cut.offset and has_waited_out(outlet, cuts)
+
       limit = min(cut.offset - delivered, max_chunk_size)
       delivered += forward(edit sender, edit outlet, limit, edit survey)
     }
@@ -172,11 +210,16 @@ fn deliver(
         outlet.pause_at(cut.offset, ms)
         outlet.waited.push(cut)
       }
-      :close => return outlet.record(cut)
+      :close => {
+        outlet.record(cut)
+        return
+      }
     }
   }
 
   loop {
+    invariant has_waited_out(outlet, cuts)
+
     _ = forward(edit sender, edit outlet, max_chunk_size, edit survey)
   }
 }

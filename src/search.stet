@@ -73,6 +73,7 @@ pub fn confirm<E>(
   repeats: Repeats,
   try_plan: fn(Plan) -> Verdict fails E,
 ) -> Finding {
+  claim if succeeds { result is not :partial }
   claim if succeeds and result is :reliable(found) { found == recipe }
   claim if succeeds {
     (result is :reliable(_))
@@ -180,6 +181,7 @@ pub fn explore<E>(
   repeats: Repeats,
   try_plan: fn(Plan) -> Verdict fails E,
 ) -> Finding {
+  claim if succeeds { result is not :partial }
   claim if succeeds and result is :reliable(recipe) { bears_out(journal.entries, recipe, repeats) }
 
   // Nobody is sent off to debug with a recipe that's empty, or has been seen not to work.

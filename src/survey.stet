@@ -63,6 +63,7 @@ pub type Aim = sample(seed: Int) | chosen(Choice)
 
 // `omitted` counts the chosen places that there was no room for.
 pub data Found { spots: List<Spot> = [], omitted: Size = 0 }
+  where omitted == 0 or spots.size >= max_chosen
 
 pub fn Found.count(self) -> Int { @spots.size + @omitted }
 

@@ -20,19 +20,27 @@ pub fn Sweep.make_plans(self, spots: [Spot]) -> List<Plan> {
   plans
 }
 
-// `passed_cuts` are the cuts that were made in runs that passed.
-pub fn Sweep.is_covered(self, spot: Spot, passed_cuts: Set<Cut>) -> Bool {
-  passed_cuts.has(@cut_at(spot))
+// The cuts that a run which passed had made when its report came.
+pub type Ledger { pub readonly cuts: Set<Cut> = Set() }
+
+pub fn Ledger.new() -> Ledger { Ledger {} }
+
+pub fn Ledger.add(edit self, made: [Cut]) {
+  claim every cut: Cut { @cuts.has(cut) == ((old @cuts).has(cut) or made.has(cut)) }
+
+  @cuts.extend(made)
 }
+
+pub fn Sweep.is_covered(self, spot: Spot, ledger: Ledger) -> Bool { ledger.cuts.has(@cut_at(spot)) }
 
 // How many of a side's places were chosen, and those of them that aren't covered.
 pub data Coverage { side: Side, chosen: Int, missed: List<Spot> }
 
-pub fn Sweep.coverage(self, side: Side, spots: [Spot], passed_cuts: Set<Cut>) -> Coverage {
+pub fn Sweep.coverage(self, side: Side, spots: [Spot], ledger: Ledger) -> Coverage {
   Coverage {
     side,
     chosen: spots.count(spot => spot.sender == side),
-    missed: spots.filter(spot => spot.sender == side and not @is_covered(spot, passed_cuts)),
+    missed: spots.filter(spot => spot.sender == side and not @is_covered(spot, ledger)),
   }
 }
 

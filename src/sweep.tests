@@ -39,8 +39,9 @@ test "the Nth of R plans has the Nth place and every Rth after it" (
 // The line for one side of a sweep, which has eight places of the client's and none of the
 // server's.
 fn line_after(side: Side, passed_cuts: Str) -> Text {
-  cuts = passed_cuts.words().map(word => plan.parse_cut(word) else panic("bad cut {word}"))
-  Sweep {}.coverage(side, places(8, 0), Set.of(cuts)).line()
+  var ledger = Ledger()
+  ledger.add(passed_cuts.words().map(word => plan.parse_cut(word) else panic("bad cut {word}")))
+  Sweep {}.coverage(side, places(8, 0), ledger).line()
 }
 
 expect line_after(:client, "") == "covered client 0/8 missed 1 2 3 4 5"
