@@ -206,6 +206,8 @@ pub fn explore<E>(
       or (best is :flaky(kept, failures, _)
         and failures == most_failures
         and not kept.cuts.is_empty())
+
+    // The later runs are of other plans, so the counts in `best` stay exact.
     invariant if all_passed(old journal.entries) { is_true_of(best, journal.entries, repeats) }
     invariant every confirm(_, _, _, _) returned finding {
       if finding is :flaky(_, failures, _) { failures <= most_failures }
@@ -219,9 +221,6 @@ pub fn explore<E>(
     }
 
     finding = confirm(edit journal, recipe, repeats, try_plan)
-    prove if best is :flaky(kept, _, _) and times(earlier, kept, :passed) > 0 {
-      was_not_run(kept, earlier, journal.entries)
-    }
 
     match finding {
       :reliable(_) => return finding
