@@ -37,7 +37,8 @@ What this page says of a hunt goes for a sweep too, apart from how a hunt draws 
 - In each direction, a hunt draws on at most 256 places of each kind: the first 128, and a sample of
   the rest. A zero byte counts as part of a number, since it's usually in a binary one.
 - A plan that has already passed in a hunt isn't tried again, so there may be fewer runs than
-  `tries`. If there's nowhere to make the cuts that were asked for, the hunt is `clean`.
+  `tries`. If there's nowhere to make the cuts that were asked for, the hunt is `clean`, where a
+  sweep gets an error.
 - A hunt stops at its third flaky recipe, since each further one could look reliable by luck. It
   reports the one that failed most often.
 - A sweep's places are in what the relay read during the first run, which includes the half second
