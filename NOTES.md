@@ -1,9 +1,13 @@
 # Notes
 
 ## Open questions about the spec
-- **Should a pause cover its place if the receiver has hung up by then?** Today it does, since a
-  pause is made once it has been waited out and its sender has sent a further byte. The alternative
-  is to ask that the byte be delivered too.
+- **What if a run that confirms a recipe is skipped?** Those are a recipe's repeats and the uncut run
+  after them, which is all of a replay. Today such a run is made again, so that `reliable` still
+  takes `repeats` failures and an uncut pass (rule 3), and a skip doesn't break their row. The
+  alternative is to start the repeats over.
+- **Is a skipped plan run if it comes up again?** A hunt may draw the same plan twice, and narrowing
+  may reach one twice. Today it's run, since it hasn't passed and may be the one that shows the bug.
+  A hunt still tries no more than `tries` plans. The alternative is to drop it, like one that passed.
 
 ## Rules that must always hold
 What this page says of a hunt goes for a sweep too, apart from how a hunt draws its plans.
@@ -18,11 +22,16 @@ What this page says of a hunt goes for a sweep too, apart from how a hunt draws 
    any other way is reset, so that a part can't pass for the whole.
 8. A place only counts as covered if a run that passed really made that cut, before its report came.
 9. A sweep is only `clean` if every chosen place is covered.
+10. A skipped run is never taken for a failure, or for a pass.
+11. If I only report `pass` and `fail`, I get the runs and findings that I got before there was `skip`.
 
 ## Other rules that a user would notice
 - A report ends its run. Streams that are still open get half a second more, and are then reset.
 - A report that comes before its run is announced, or before both sides have dialed in, is an error,
   and ends the hunt. So a server that's gone for good means an error, and no finding.
+- The tenth skip in a row ends its run like any report, before it gets `error too many skips`. If it
+  comes too early, it gets that error instead.
+- No error is followed by a `skipped` line, since an error isn't a finding.
 - A hunt ends if a report takes more than an hour, beyond the run's pauses.
 - One client and one server may wait for a hunt's next run, and a second of either is refused if
   the place is still taken 100 ms later. One that closes without having sent anything gives up its
@@ -41,12 +50,14 @@ What this page says of a hunt goes for a sweep too, apart from how a hunt draws 
   sweep gets an error.
 - A hunt stops at its third flaky recipe, since each further one could look reliable by luck. It
   reports the one that failed most often.
-- A sweep's places are in what the relay read during the first run, which includes the half second
-  after its report. A direction isn't read any further once its receiver is found to have gone.
+- A sweep's places are in what the relay read during the first run that wasn't skipped, which
+  includes the half second after its report. A direction isn't read any further once its receiver is
+  found to have gone.
 - A sweep lists its places in ascending order, the client's first. With R plans, which is their
   number divided by the batch and rounded up, the Nth plan has the Nth place and every Rth after it.
 - Any run of a sweep that passes can cover places, including those that narrow or repeat a recipe. A
-  missed place isn't tried again.
+  missed place isn't tried again, so a skipped plan leaves its places uncovered.
+- A pause covers its place even if its receiver has hung up by then.
 - A side that's on but has no chosen place gets `covered SIDE 0/0`.
 - The last runs of a long sweep come as promptly as the first, and a short range works in a stream
   of any size.
