@@ -2,7 +2,7 @@
 import net
 import tasks
 import server/scenarios { wait }
-import ./harness { Heard, dial, listen_to, put, read_line, start_run, with_relay }
+import ./harness { dial, listen_to, put, read_line, send_all, start_run, with_relay }
 
 // A run that has started. The first, which is uncut, has the number 0.
 data Turn { number: Int, recipe: Text, client: net.Conn, server: net.Conn }
@@ -32,18 +32,6 @@ fn play(command: Str, passes: fn(Turn) -> Bool) -> Transcript {
   rest = listen_to(control)
   expect runs[0] == "uncut" and rest.end is :closed
   Transcript { runs: runs[1..], closing_lines: [line] + rest.text.lines().map(part => "{part}") }
-}
-
-fn send_all(sender: net.Conn, receiver: net.Conn, text: Str) -> Heard {
-  (_, heard) = tasks.all(
-    () => {
-      put(sender, text)
-      Net.shutdown(sender)
-    },
-    () => listen_to(receiver, 1h),
-  )
-  expect text.starts_with(heard.text) and heard.end is :closed
-  heard
 }
 
 // The server answers the client's line, and the client reads to the end of that.

@@ -44,6 +44,19 @@ pub fn listen_to(socket: net.Conn, time: Duration = 5s) -> Heard {
   Heard { text: bytes.utf8_lossy(), end }
 }
 
+// Sends a whole stream, and returns what its receiver gets.
+pub fn send_all(sender: net.Conn, receiver: net.Conn, text: Str) -> Heard {
+  (_, heard) = tasks.all(
+    () => {
+      put(sender, text)
+      Net.shutdown(sender)
+    },
+    () => listen_to(receiver, 1h),
+  )
+  expect text.starts_with(heard.text) and heard.end is :closed
+  heard
+}
+
 pub data Run { key: Text, control: net.Conn, client: net.Conn, server: net.Conn }
 
 // Opens a hunt, and dials in to its first run.
