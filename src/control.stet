@@ -68,7 +68,11 @@ fn Session.hunt(edit self, edit connection: listener.Connection, menu: Menu, rep
   claim before planner.make_plans(used, _) { used == menu }
 
   var log = journal.new()
-  verdict = log.run(uncut(), plan => @run(edit connection, Order { plan, aim: :sample(menu.seed) }))
+  verdict = log.run_until_judged(uncut(), plan => @run(edit connection, Order {
+    plan,
+    aim: :sample(menu.seed),
+  }))
+
   if verdict is :failed { return @send_finding(edit connection, :broken(uncut()), []) }
 
   spots = @host.found().spots
@@ -109,8 +113,11 @@ fn Session.sweep(edit self, edit connection: listener.Connection, sweep: Sweep, 
   }
 
   var log = journal.new()
-  verdict =
-    log.run(uncut(), plan => @run(edit connection, Order { plan, aim: :chosen(sweep.choice) }))
+  verdict = log.run_until_judged(uncut(), plan => @run(edit connection, Order {
+    plan,
+    aim: :chosen(sweep.choice),
+  }))
+
   if verdict is :failed { return @send_finding(edit connection, :broken(uncut()), []) }
 
   found = @host.found()

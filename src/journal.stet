@@ -1,4 +1,5 @@
-// Every run of a hunt, with what the client said of it. Findings are drawn from this alone.
+// Every run of a hunt that the client judged, with its verdict. Findings are drawn from this alone,
+// so a skipped run has no say in one.
 import ./plan { Plan }
 
 pub type Verdict = passed | failed
@@ -18,12 +19,30 @@ pub type Journal {
 
 pub fn new() -> Journal { Journal {} }
 
-pub fn Journal.run<E>(edit self, plan: Plan, try_plan: fn(Plan) -> Verdict fails E) -> Verdict {
-  claim if succeeds { @entries == old @entries + [Entry { plan, verdict: result }] }
+// Makes one run. Like `try_plan`, it returns none if that was skipped.
+pub fn Journal.run<E>(edit self, plan: Plan, try_plan: fn(Plan) -> Verdict? fails E) -> Verdict? {
+  claim if succeeds and result is some(verdict) {
+    @entries == old @entries + [Entry { plan, verdict }]
+  }
 
-  verdict = try_plan(plan)
+  claim if succeeds and result is none { @entries == old @entries }
+
+  verdict = try try_plan(plan)
   @add(Entry { plan, verdict })
   verdict
+}
+
+// Makes the run again for as long as it's skipped. It's up to `try_plan` to give up, by failing.
+pub fn Journal.run_until_judged<E>(
+  edit self,
+  plan: Plan,
+  try_plan: fn(Plan) -> Verdict? fails E,
+) -> Verdict {
+  claim if succeeds { @entries == old @entries + [Entry { plan, verdict: result }] }
+
+  loop {
+    if @run(plan, try_plan) is some(verdict) { return verdict }
+  }
 }
 
 fn Journal.add(edit self, entry: Entry) {

@@ -1,4 +1,5 @@
-// Decides which plans to run, and what their verdicts show. `try_plan` makes one run.
+// Decides which plans to run, and what their verdicts show. `try_plan` makes one run, and returns
+// none if the client skipped it.
 import ./journal { Entry, Journal, Verdict }
 import ./plan { Plan, uncut }
 
@@ -66,12 +67,13 @@ spec fn was_not_run(plan: Plan, before: [Entry], after: [Entry]) -> Bool {
 }
 
 // The uncut run comes last, so that a server which an earlier run has wedged can't make an innocent
-// recipe look reliable.
+// recipe look reliable. The finding needs a verdict on every run, so one that's skipped is made
+// again.
 pub fn confirm<E>(
   edit journal: Journal,
   recipe: Plan,
   repeats: Repeats,
-  try_plan: fn(Plan) -> Verdict fails E,
+  try_plan: fn(Plan) -> Verdict? fails E,
 ) -> Finding {
   claim if succeeds { result is not :partial }
   claim if succeeds and result is :reliable(found) { found == recipe }
@@ -97,10 +99,10 @@ pub fn confirm<E>(
       and journal.entries[..start] == old journal.entries
     invariant every at in start..start + done { journal.entries[at].plan == recipe }
 
-    _ = journal.run(recipe, try_plan)
+    _ = journal.run_until_judged(recipe, try_plan)
   }
 
-  if journal.run(uncut(), try_plan) is :failed { return :broken(recipe) }
+  if journal.run_until_judged(uncut(), try_plan) is :failed { return :broken(recipe) }
 
   failures = journal.count(recipe, :failed)
   passes = journal.count(recipe, :passed)
@@ -109,8 +111,9 @@ pub fn confirm<E>(
 }
 
 // Removes cuts from a plan that has failed, for as long as it goes on failing. It tries large
-// blocks first, and ends when the plan has passed without each one of its remaining cuts.
-fn narrow<E>(edit journal: Journal, failing: Plan, try_plan: fn(Plan) -> Verdict fails E) -> Plan {
+// blocks first, and ends when the plan has passed, or been skipped, without each of its remaining
+// cuts.
+fn narrow<E>(edit journal: Journal, failing: Plan, try_plan: fn(Plan) -> Verdict? fails E) -> Plan {
   proved require has_had(journal.entries, failing, :failed) and not failing.cuts.is_empty()
   claim if succeeds {
     has_had(journal.entries, result, :failed) and not result.cuts.is_empty()
@@ -151,7 +154,7 @@ fn narrow<E>(edit journal: Journal, failing: Plan, try_plan: fn(Plan) -> Verdict
 fn still_fails<E>(
   edit journal: Journal,
   plan: Plan,
-  try_plan: fn(Plan) -> Verdict fails E,
+  try_plan: fn(Plan) -> Verdict? fails E,
 ) -> Bool {
   claim if succeeds and result {
     not plan.cuts.is_empty()
@@ -167,7 +170,7 @@ fn still_fails<E>(
   }
 
   if plan.is_uncut() or journal.count(plan, :passed) > 0 { return false }
-  journal.run(plan, try_plan) is :failed
+  journal.run(plan, try_plan) is some(:failed)
 }
 
 // Each confirmation gives a flaky failure one more chance to look reliable by luck.
@@ -179,7 +182,7 @@ pub fn explore<E>(
   edit journal: Journal,
   plans: [Plan],
   repeats: Repeats,
-  try_plan: fn(Plan) -> Verdict fails E,
+  try_plan: fn(Plan) -> Verdict? fails E,
 ) -> Finding {
   claim if succeeds { result is not :partial }
   claim if succeeds and result is :reliable(recipe) { bears_out(journal.entries, recipe, repeats) }

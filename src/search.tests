@@ -153,3 +153,42 @@ test "the last of 100,000 plans is reached and judged" {
   finding = explore(edit log, plans, 5, tried => fails_if(cuts_at(tried, 99_999)))
   expect finding == :reliable(splits([99_999]))
 }
+
+// Explores the plans with two repeats, against a client whose reports are `p`, `f` and `s` in turn.
+// Returns the offsets in each run, and then the finding.
+fn explore_reports(plans: [Plan], reports: Str) -> List<Text> {
+  var log = journal.new(), runs = List<Text>()
+  finding = explore(edit log, plans, 2, tried => {
+    runs.push(tried.cuts.map(cut => "{cut.offset}").join(" "))
+    report = reports[runs.size - 1]
+    if report == 's' { none } else { fails_if(report == 'f') }
+  })
+
+  expect runs.size == reports.size
+  runs + [finding.line()]
+}
+
+test "a skipped plan is followed by the next one" {
+  expect explore_reports([splits([1]), splits([2])], "sp") == ["1", "2", "clean"]
+  expect explore_reports([splits([1]), splits([2])], "ss") == ["1", "2", "clean"]
+}
+
+test "a skipped plan that comes up again can still show its bug" {
+  expect explore_reports([splits([1]), splits([1])], "sfffp")
+    == ["1", "1", "1", "1", "", "reliable client:1:5ms"]
+}
+
+test "narrowing goes on past a skipped plan, and keeps one that really failed" {
+  expect explore_reports([splits([1, 2])], "fsfffp")
+    == ["1 2", "2", "1", "1", "1", "", "reliable client:1:5ms"]
+  expect explore_reports([splits([1, 2])], "fssffp")
+    == ["1 2", "2", "1", "1 2", "1 2", "", "reliable client:1:5ms client:2:5ms"]
+}
+
+test "a skipped run that was to confirm a recipe is made again, and isn't counted" {
+  expect explore_reports([splits([1])], "fsfsfsp")
+    == ["1", "1", "1", "1", "1", "", "", "reliable client:1:5ms"]
+  expect explore_reports([splits([1])], "fsspfp")
+    == ["1", "1", "1", "1", "1", "", "flaky 2/3 client:1:5ms"]
+  expect explore_reports([splits([1])], "fffsf") == ["1", "1", "1", "", "", "broken client:1:5ms"]
+}
