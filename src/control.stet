@@ -14,17 +14,29 @@ import ./sweep { Coverage, Ledger, Sweep }
 const max_report_size = 64
 const max_report_wait = 1h
 
+// So many skips in a row mean that the test rig is down.
+const skips_to_give_up = 10
+
 // A report can overtake the run's last bytes, so those get this long to arrive.
 const grace = 500ms
 
-// The client broke the protocol, or asked for a sweep that can't be made. That ends its hunt.
-type Misstep = not_a_report | unasked | too_early | no_places | too_many_places(count: Int)
+// The client broke the protocol, kept skipping, or asked for a sweep that can't be made. That ends
+// its hunt.
+type Misstep =
+  | not_a_report
+  | unasked
+  | too_early
+  | too_many_skips
+  | no_places
+  | too_many_places(count: Int)
 
-// A hunt as its client sees it. `runs` has each plan that it was told of, with its report.
+// A hunt as its client sees it. `runs` has each plan that it was told of and didn't skip, with its
+// verdict.
 type Session {
   host: Host,
   runs: ProofOnly<List<Entry>> = proof_only([]),
   ledger: Ledger = Ledger(),
+  skips_in_a_row: Int = 0,
 }
 
 spec fn was_cut(ledger: Ledger, spot: Spot, action: Action) -> Bool {
@@ -47,9 +59,10 @@ pub fn serve(edit connection: listener.Connection, job: Job) {
     :replay(recipe, repeats) => session.replay(edit connection, recipe, repeats)
   } catch Misstep(misstep) {
     connection.send(match misstep {
-      :not_a_report => "error expected pass or fail\n"
+      :not_a_report => "error expected pass, fail or skip\n"
       :unasked => "error a report came before its run\n"
       :too_early => "error the client and the server haven't both dialed in\n"
+      :too_many_skips => "error too many skips\n"
       :no_places => "error no places\n"
       :too_many_places(count) => "error too many places {count}\n"
     })
@@ -196,10 +209,13 @@ fn Session.send_coverage(self, edit connection: listener.Connection, coverage: C
   connection.send("{coverage.line()}\n")
 }
 
-fn Session.run(edit self, edit connection: listener.Connection, order: Order) -> Verdict {
-  claim if succeeds {
-    @runs == old @runs + [Entry { plan: order.plan, verdict: result }]
+// Returns none if the client skips the run.
+fn Session.run(edit self, edit connection: listener.Connection, order: Order) -> Verdict? {
+  claim if succeeds and result is some(verdict) {
+    @runs == old @runs + [Entry { plan: order.plan, verdict }]
   }
+
+  claim if succeeds and result is none { @runs == old @runs }
 
   // The guests are given the plan that the client is told of, once.
   claim before Host.announce_run(_, announced) { announced == order }
@@ -212,14 +228,18 @@ fn Session.run(edit self, edit connection: listener.Connection, order: Order) ->
   claim if succeeds {
     listener.Connection.read_line.calls.size == 1
       and any listener.Connection.read_line(_, _) returned line {
-        line.utf8_lossy() == if result is :failed { "fail" } else { "pass" }
+        line.utf8_lossy() == match result {
+          some(:passed) => "pass"
+          some(:failed) => "fail"
+          none => "skip"
+        }
       }
   }
 
   claim if succeeds { Host.has_run_started returned true }
 
   // The cuts that the run made go in the ledger just if it passed.
-  claim if succeeds { (Ledger.add called) == (result is :passed) }
+  claim if succeeds { (Ledger.add called) == (result is some(:passed)) }
   claim before Ledger.add(_, made) { Host.cuts_made_by returned made }
 
   if has_unread_input(edit connection) { fail Misstep.unasked }
@@ -227,9 +247,10 @@ fn Session.run(edit self, edit connection: listener.Connection, order: Order) ->
   connection.send("run {order.plan.recipe()}\n")
   connection.idle_timeout = max_report_wait + order.plan.total_pause()
   connection.mark_idle()
-  verdict: Verdict = match connection.read_line(max_report_size).utf8_lossy() {
+  report: Verdict? = match connection.read_line(max_report_size).utf8_lossy() {
     "pass" => :passed
     "fail" => :failed
+    "skip" => none
     else => fail Misstep.not_a_report
   }
 
@@ -238,9 +259,16 @@ fn Session.run(edit self, edit connection: listener.Connection, order: Order) ->
   // A run that never took place says nothing about its plan.
   if not @host.has_run_started() { fail Misstep.too_early }
   @host.end_run(grace)
+  @count_skips(report)
+  verdict = try report
   if verdict is :passed { @ledger.add(@host.cuts_made_by(report_time)) }
   @runs = proof_only(@runs + [Entry { plan: order.plan, verdict }])
   verdict
+}
+
+fn Session.count_skips(edit self, report: Verdict?) {
+  @skips_in_a_row = if report is none { @skips_in_a_row + 1 } else { 0 }
+  if @skips_in_a_row == skips_to_give_up { fail Misstep.too_many_skips }
 }
 
 // Doesn't wait. It fails if the client has hung up.

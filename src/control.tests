@@ -144,7 +144,7 @@ test "a report that's sent twice doesn't count for the next run" with scenarios 
 test "nothing that's sent ahead of a run is taken for its report" with scenarios {
   command = each("hunt stall=off split=off repeats=2", "replay repeats=2 server:1:close")
   proper_runs = each(0, 1)
-  extra = each("pass\n", "fail\n", "fa")
+  extra = each("pass\n", "fail\n", "skip\n", "fa")
   delay = each(0ms, 1ms, 450ms)  // The streams stay open, so the next run is half a second away.
   with_relay(() => {
     run = start_run(command)

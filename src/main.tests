@@ -191,7 +191,7 @@ test "a report needs a run that took place" with scenarios {
     expect send("a", "fail\n") == "error the client and the server haven't both dialed in\n"
 
     start_run(open("b", "hunt"))
-    expect send("b", "maybe\n") == "error expected pass or fail\n"
+    expect send("b", "maybe\n") == "error expected pass, fail or skip\n"
   })
 }
 

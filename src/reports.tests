@@ -1,11 +1,20 @@
 // Scenes that give each run a report, and look at the runs and the lines that follow from those.
+import net
+import tasks
 import server/scenarios
-import ./harness { dial, listen_to, put, read_line, send_all, with_relay }
+import ./harness { Heard, dial, listen_to, put, read_line, send_all, start_run, with_relay }
 
 // `runs` has the recipe of every run.
 data Transcript { runs: List<Text>, closing_lines: List<Text> }
 
 const usual_request = "GET 1234\r\n"
+
+// Dials in to a run that has been announced, and returns the client's and the server's sockets.
+fn join_run(key: Str) -> (net.Conn, net.Conn) {
+  (client, server) = (dial("client {key}"), dial("server {key}"))
+  expect read_line(client) == "go" and read_line(server) == "go"
+  (client, server)
+}
 
 // `report` is given each run's number, from 1, and its recipe.
 fn play(command: Str, report: fn(Int, Str) -> Text) -> Transcript {
@@ -14,8 +23,7 @@ fn play(command: Str, report: fn(Int, Str) -> Text) -> Transcript {
   var line = read_line(control), runs = List<Text>()
   while line.strip_prefix("run ") is some(recipe) {
     runs.push(recipe)
-    (client, server) = (dial("client {key}"), dial("server {key}"))
-    expect read_line(client) == "go" and read_line(server) == "go"
+    (client, server) = join_run(key)
     _ = send_all(client, server, usual_request)
     _ = send_all(server, client, "OK\r\n")
     put(control, "{report(runs.size, recipe)}\n")
@@ -74,5 +82,89 @@ test "a replay without skips makes the runs that it always has" with scenarios {
       runs: List.filled(3, splits([6])) + ["uncut"],
       closing_lines: ["flaky 1/3 client:6:20ms"],
     }
+  })
+}
+
+test "a skip is an error at the same times as any other report" with scenarios {
+  command = each("hunt", "sweep", "replay client:1:20ms")
+  with_relay(() => {
+    control = dial(command)
+    key: Text = read_line(control).trim_prefix("key ")
+    expect read_line(control).starts_with("run ")
+    _client = dial("client {key}")
+    put(control, "skip\n")
+    expect listen_to(control).text == "error the client and the server haven't both dialed in\n"
+
+    run = start_run(command)
+    put(run.control, "skip\nskip\n")
+    expect listen_to(run.control).text == "error a report came before its run\n"
+
+    expect play(command, (_, _) => "skipped").closing_lines == ["error expected pass, fail or skip"]
+  })
+}
+
+test "a skip ends its run, and resets the streams that are still open" with scenarios {
+  with_relay(() => {
+    run = start_run("hunt")
+    put(run.control, "skip\n")
+    expect listen_to(run.client, 400ms).end is :open
+    expect listen_to(run.client, 200ms).end is :reset and listen_to(run.server, 1ms).end is :reset
+    expect read_line(run.control) == "run uncut"
+  })
+}
+
+test "a client that skips every run gets an error after ten" with scenarios {
+  (command, recipe) =
+    each(("hunt", "uncut"), ("sweep", "uncut"), ("replay client:1:20ms", "client:1:20ms"))
+  with_relay(() => {
+    expect play(command, (_, _) => "skip")
+      == Transcript { runs: List.filled(10, "{recipe}"), closing_lines: ["error too many skips"] }
+  })
+}
+
+test "the tenth skip in a row ends a sweep with no finding, whatever its runs were for"
+    with scenarios {
+  // The skips start among the plans, in narrowing, or in the repeats.
+  (batch, first_skip) = each((1, 2), (4, 4), (4, 7))
+  with_relay(() => {
+    transcript = play("sweep batch={batch}", (run, recipe) => {
+      if run >= first_skip { "skip" } else { fail_if(recipe.contains("client:5:")) }
+    })
+
+    expect transcript.runs.size == first_skip + 9
+    expect transcript.closing_lines == ["error too many skips"]
+  })
+}
+
+// Skips the first nine runs of a hunt. Returns its control connection and its key, at the tenth.
+fn skip_nine_runs() -> (net.Conn, Text) {
+  control = dial("hunt")
+  key: Text = read_line(control).trim_prefix("key ")
+  for _ in 0..9 {
+    expect read_line(control) == "run uncut"
+    _ = join_run(key)
+    put(control, "skip\n")
+  }
+
+  expect read_line(control) == "run uncut"
+  (control, key)
+}
+
+test "the tenth skip needs a run that took place" with scenarios {
+  with_relay(() => {
+    (control, _) = skip_nine_runs()
+    put(control, "skip\n")
+    expect listen_to(control).text == "error the client and the server haven't both dialed in\n"
+  })
+}
+
+test "the tenth skip leaves time for its run's last bytes" with scenarios {
+  with_relay(() => {
+    (control, key) = skip_nine_runs()
+    (client, server) = join_run(key)
+    put(control, "skip\n")
+    _ = tasks.sleep(100ms)
+    expect send_all(client, server, "late").text == "late"
+    expect listen_to(control) == Heard { text: "error too many skips\n", end: :closed }
   })
 }
