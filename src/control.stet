@@ -36,6 +36,7 @@ type Session {
   host: Host,
   runs: ProofOnly<List<Entry>> = proof_only([]),
   ledger: Ledger = Ledger(),
+  skips: Int = 0,
   skips_in_a_row: Int = 0,
 }
 
@@ -58,7 +59,7 @@ pub fn serve(edit connection: listener.Connection, job: Job) {
     :sweep(sweep, repeats) => session.sweep(edit connection, sweep, repeats)
     :replay(recipe, repeats) => session.replay(edit connection, recipe, repeats)
   } catch Misstep(misstep) {
-    connection.send(match misstep {
+    return connection.send(match misstep {
       :not_a_report => "error expected pass, fail or skip\n"
       :unasked => "error a report came before its run\n"
       :too_early => "error the client and the server haven't both dialed in\n"
@@ -67,6 +68,8 @@ pub fn serve(edit connection: listener.Connection, job: Job) {
       :too_many_places(count) => "error too many places {count}\n"
     })
   }
+
+  if session.skips > 0 { connection.send("skipped {session.skips}\n") }
 }
 
 fn Session.hunt(edit self, edit connection: listener.Connection, menu: Menu, repeats: Repeats) {
@@ -267,7 +270,13 @@ fn Session.run(edit self, edit connection: listener.Connection, order: Order) ->
 }
 
 fn Session.count_skips(edit self, report: Verdict?) {
-  @skips_in_a_row = if report is none { @skips_in_a_row + 1 } else { 0 }
+  if report is not none {
+    @skips_in_a_row = 0
+    return
+  }
+
+  @skips += 1
+  @skips_in_a_row += 1
   if @skips_in_a_row == skips_to_give_up { fail Misstep.too_many_skips }
 }
 

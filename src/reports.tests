@@ -16,15 +16,20 @@ fn join_run(key: Str) -> (net.Conn, net.Conn) {
   (client, server)
 }
 
-// `report` is given each run's number, from 1, and its recipe.
-fn play(command: Str, report: fn(Int, Str) -> Text) -> Transcript {
+// `report` is given each run's number, from 1, and its recipe. The client sends `first_request` in
+// the first run, and the usual one after that.
+fn play(
+  command: Str,
+  report: fn(Int, Str) -> Text,
+  first_request: Str = usual_request,
+) -> Transcript {
   control = dial(command)
   key: Text = read_line(control).trim_prefix("key ")
   var line = read_line(control), runs = List<Text>()
   while line.strip_prefix("run ") is some(recipe) {
     runs.push(recipe)
     (client, server) = join_run(key)
-    _ = send_all(client, server, usual_request)
+    _ = send_all(client, server, if runs.size == 1 { first_request } else { usual_request })
     _ = send_all(server, client, "OK\r\n")
     put(control, "{report(runs.size, recipe)}\n")
     line = read_line(control)
@@ -166,5 +171,111 @@ test "the tenth skip leaves time for its run's last bytes" with scenarios {
     _ = tasks.sleep(100ms)
     expect send_all(client, server, "late").text == "late"
     expect listen_to(control) == Heard { text: "error too many skips\n", end: :closed }
+  })
+}
+
+fn skip_if(is_spoiled: Bool) -> Text {
+  if is_spoiled { "skip" } else { "pass" }
+}
+
+test "a skipped plan changes none of a hunt's runs" with scenarios {
+  command = "hunt tries=6 stall=off close=off"
+  with_relay(() => {
+    plain = play(command, (_, _) => "pass")
+    expect plain.runs.size == 7 and plain.closing_lines == ["clean"]
+    expect play(command, (run, _) => skip_if(run == 3))
+      == Transcript { runs: plain.runs, closing_lines: ["clean", "skipped 1"] }
+  })
+}
+
+test "a hunt finds its bug past a skipped plan, or a skip while narrowing" with scenarios {
+  first_reports = each("pass skip", "pass fail skip").words().list()
+  with_relay(() => {
+    transcript = play("hunt stall=off close=off", (run, recipe) => {
+      first_reports.get(run - 1) else fail_if(recipe.contains("client:6:"))
+    })
+
+    expect transcript.closing_lines
+      == ["reliable client:6:20ms", "note client:6:20ms is inside a number", "skipped 1"]
+  })
+}
+
+test "a sweep's places come from the uncut run that passes" with scenarios {
+  with_relay(() => {
+    expect play("sweep server=off batch=1", (run, _) => skip_if(run == 1), "GET 1\r\n")
+      == Transcript {
+        runs: ["uncut", "uncut"] + List.filled_by(9, at => splits([at + 1])),
+        closing_lines: ["clean", "covered client 9/9", "skipped 1"],
+      }
+  })
+}
+
+test "a hunt's places come from the uncut run that passes" with scenarios {
+  first_request = each("", "7".repeat(2000))
+  with_relay(() => {
+    plain = play("hunt tries=6", (_, _) => "pass")
+    expect play("hunt tries=6", (run, _) => skip_if(run == 1), first_request)
+      == Transcript { runs: ["uncut"] + plain.runs, closing_lines: ["clean", "skipped 1"] }
+  })
+}
+
+test "a first run that's skipped twice and then fails is broken" with scenarios {
+  command = each("hunt", "sweep")
+  with_relay(() => {
+    expect play(command, (run, _) => if run < 3 { "skip" } else { "fail" }) == Transcript {
+      runs: ["uncut", "uncut", "uncut"],
+      closing_lines: ["broken uncut", "skipped 2"],
+    }
+  })
+}
+
+test "a pass starts the count of skips in a row again" with scenarios {
+  with_relay(() => {
+    transcript =
+      play("hunt split=1ms stall=off close=off", (run, _) => skip_if(run is 2..=10 | 12..=20))
+    expect transcript.closing_lines == ["clean", "skipped 18"]
+  })
+}
+
+test "a fail starts that count again too, and a replay makes each skipped run again"
+    with scenarios {
+  with_relay(() => {
+    transcript = play("replay repeats=2 client:6:20ms", (run, recipe) => {
+      if run % 10 == 0 { fail_if(recipe != "uncut") } else { "skip" }
+    })
+
+    expect transcript == Transcript {
+      runs: List.filled(20, splits([6])) + List.filled(10, "uncut"),
+      closing_lines: ["reliable client:6:20ms", "skipped 27"],
+    }
+  })
+}
+
+test "a skipped run covers none of its places" with scenarios {
+  with_relay(() => {
+    transcript = play("sweep batch=4", (run, _) => skip_if(run == 3))
+    expect transcript.runs.size == 4
+    expect transcript.closing_lines
+      == ["partial", "covered client 6/9 missed 2 5 8", "covered server 2/3 missed 2", "skipped 1"]
+  })
+}
+
+test "an error isn't followed by a count of skips" with scenarios {
+  with_relay(() => {
+    expect play("sweep client=10-20 server=off", (run, _) => skip_if(run == 1)).closing_lines
+      == ["error no places"]
+    expect play("hunt", (run, _) => if run == 1 { "skip" } else { "maybe" }).closing_lines
+      == ["error expected pass, fail or skip"]
+  })
+}
+
+test "hunts that run at once each count only their own skips" with scenarios {
+  with_relay(() => {
+    lines = tasks.map([9, 0, 10, 4], skips => {
+      play("hunt tries=3", (run, _) => skip_if(run <= skips)).closing_lines
+    })
+
+    expect lines
+      == [["clean", "skipped 9"], ["clean"], ["error too many skips"], ["clean", "skipped 4"]]
   })
 }
