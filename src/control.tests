@@ -2,12 +2,12 @@
 import net
 import tasks
 import server/scenarios { wait }
-import ./harness { Heard, dial, listen_to, put, read_line, start_run, with_relay }
+import ./harness { Heard, Word, dial, listen_to, put, read_line, start_run, with_relay }
 import ./survey { Survey }
 
-data Report { recipe: Text, has_failed: Bool }
+data Report { recipe: Text, word: Word }
 
-// `closing_lines` are the finding and its notes.
+// `closing_lines` are the finding and all that follows it.
 data Transcript { reports: List<Report>, closing_lines: List<Text> }
 
 fn exchange(key: Str, request: Str, response: Str) {
@@ -22,8 +22,13 @@ fn exchange(key: Str, request: Str, response: Str) {
   expect response.starts_with(listen_to(client).text)
 }
 
-// `is_failure` is given each run's number, from 0, and its recipe.
-fn play(command: Str, request: Str, response: Str, is_failure: fn(Int, Str) -> Bool) -> Transcript {
+// `report` is given each run's number, from 0, and its recipe.
+fn play_with_skips(
+  command: Str,
+  request: Str,
+  response: Str,
+  report: fn(Int, Str) -> Word,
+) -> Transcript {
   control = dial(command)
   key: Text = read_line(control).trim_prefix("key ")
   var reports = List<Report>()
@@ -35,32 +40,53 @@ fn play(command: Str, request: Str, response: Str, is_failure: fn(Int, Str) -> B
     }
 
     exchange(key, request, response)
-    has_failed = is_failure(reports.size, recipe)
-    reports.push(Report { recipe, has_failed })
-    put(control, if has_failed { "fail\n" } else { "pass\n" })
+    word = report(reports.size, recipe)
+    reports.push(Report { recipe, word })
+    put(control, "{word.name}\n")
   }
+}
+
+fn play(command: Str, request: Str, response: Str, is_failure: fn(Int, Str) -> Bool) -> Transcript {
+  play_with_skips(command, request, response, (run, recipe) => {
+    if is_failure(run, recipe) { :fail } else { :pass }
+  })
 }
 
 // Follows README.md's table of findings, and uses none of the relay's code.
 fn audit(transcript: Transcript, repeats: Int) {
-  reports = transcript.reports
+  words = transcript.reports.map(report => report.word.name).join(" ")
+  ten_skips = List.filled(10, "skip").join(" ")
+  if words.bytes.find_bytes(ten_skips) is some(at) {
+    expect words[at..] == ten_skips and transcript.closing_lines == ["error too many skips"]
+    return
+  }
+
+  skips = transcript.reports.count(report => report.word is :skip)
+  expect transcript.closing_lines.filter(line => line.starts_with("skipped")).size == min(skips, 1)
+  if skips > 0 { expect transcript.closing_lines.last() == "skipped {skips}" }
+
+  reports = transcript.reports.filter(report => report.word is not :skip)
   (kind, rest) = transcript.closing_lines[0].cut(' ')
   match kind {
     "reliable" => {
       recipe = rest else panic("a recipe follows")
-      failures = List.filled(repeats, Report { recipe, has_failed: true })
-      expect reports.last_items(repeats + 1)
-        == failures + [Report { recipe: "uncut", has_failed: false }]
-      expect recipe != "uncut" and not reports.has(Report { recipe, has_failed: false })
+      failures = List.filled(repeats, Report { recipe, word: :fail })
+      expect reports.last_items(repeats + 1) == failures + [Report { recipe: "uncut", word: :pass }]
+      expect recipe != "uncut" and not reports.has(Report { recipe, word: :pass })
     }
     "flaky" => {
       (score, recipe) = (rest else panic("a score follows")).cut(' ')
       runs = reports.filter(report => report.recipe == recipe)
-      failures = runs.count(report => report.has_failed)
+      failures = runs.count(report => report.word is :fail)
       expect score == "{failures}/{runs.size}" and 0 < failures < runs.size
     }
-    "broken" => expect reports.last() == Report { recipe: "uncut", has_failed: true }
-    else => expect kind == "clean" and reports.all(report => not report.has_failed)
+    "broken" => expect reports.last() == Report { recipe: "uncut", word: :fail }
+    else => {
+      // Every cut of these sweeps is made, so only a skipped one can be missed.
+      is_missing = transcript.closing_lines.any(line => line.contains("missed"))
+      expect kind == if skips > 0 and is_missing { "partial" } else { "clean" }
+      expect reports.all(report => report.word is :pass)
+    }
   }
 }
 
@@ -81,6 +107,37 @@ test "whatever the client reports, the finding is true of it" with scenarios {
 
       audit(transcript, 3)
     }
+  })
+}
+
+// The client skips so many runs, and then judges one.
+data Stretch { skips: Skips, has_failed: Bool }
+type Skips = Int where 0 <= it <= 11
+type Stretches = List<Stretch> where 1 <= it.size <= 6
+type Kind = hunt | sweep | replay
+
+test "whichever runs are skipped, the finding is true of the rest" (
+  kind: Kind,
+  stretches: Stretches,
+  is_uncut_sound: Bool,
+) with scenarios {
+  command = match kind {
+    :hunt => "hunt tries=12 repeats=2"
+    :sweep => "sweep batch=2 repeats=2"
+    :replay => "replay repeats=2 server:1:close"
+  }
+
+  words = stretches.flat_map(stretch => {
+    List.filled(stretch.skips, Word.skip) + [if stretch.has_failed { Word.fail } else { Word.pass }]
+  })
+
+  with_relay(() => {
+    transcript = play_with_skips(command, "GET 12\n", "ok", (run, recipe) => {
+      word = words[run % words.size]
+      if word is :fail and recipe == "uncut" and is_uncut_sound { :pass } else { word }
+    })
+
+    audit(transcript, 2)
   })
 }
 

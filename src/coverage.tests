@@ -2,7 +2,7 @@
 import net
 import tasks
 import server/scenarios { wait }
-import ./harness { dial, listen_to, put, read_line, send_all, start_run, with_relay }
+import ./harness { Word, dial, listen_to, put, read_line, send_all, start_run, with_relay }
 
 // A run that has started. The first, which is uncut, has the number 0.
 data Turn { number: Int, recipe: Text, client: net.Conn, server: net.Conn }
@@ -10,8 +10,8 @@ data Turn { number: Int, recipe: Text, client: net.Conn, server: net.Conn }
 // `runs` are those after the first.
 data Transcript { runs: List<Text> = [], closing_lines: List<Text> }
 
-// `passes` plays both ends of each run. Their sockets stay open until the relay's next line.
-fn play(command: Str, passes: fn(Turn) -> Bool) -> Transcript {
+// `report` plays both ends of each run. Their sockets stay open until the relay's next line.
+fn play_with_skips(command: Str, report: fn(Turn) -> Word) -> Transcript {
   control = dial(command)
   key: Text = read_line(control).trim_prefix("key ")
   var line = read_line(control), runs = List<Text>()
@@ -25,13 +25,17 @@ fn play(command: Str, passes: fn(Turn) -> Bool) -> Transcript {
 
     runs.push(recipe)
     expect read_line(turn.client) == "go" and read_line(turn.server) == "go"
-    put(control, if passes(turn) { "pass\n" } else { "fail\n" })
+    put(control, "{report(turn).name}\n")
     line = read_line(control)
   }
 
   rest = listen_to(control)
   expect runs[0] == "uncut" and rest.end is :closed
   Transcript { runs: runs[1..], closing_lines: [line] + rest.text.lines().map(part => "{part}") }
+}
+
+fn play(command: Str, passes: fn(Turn) -> Bool) -> Transcript {
+  play_with_skips(command, turn => if passes(turn) { :pass } else { :fail })
 }
 
 // The server answers the client's line, and the client reads to the end of that.
@@ -253,7 +257,7 @@ type Length = Int where 0 <= it <= 7
 type Tenths = Int where 0 <= it <= 4
 
 // In a run, each side sends so many bytes at once, and the report comes so long afterward.
-data Habit { client: Length, server: Length, report_after: Tenths, passes: Bool }
+data Habit { client: Length, server: Length, report_after: Tenths, report: Word }
 type Habits = List<Habit> where 1 <= it.size <= 4
 
 // Follows the ticket's words, and uses none of the relay's code. Pauses take a tenth of a second.
@@ -270,17 +274,22 @@ test "whatever the runs do, a place is covered just if one that passed made its 
   batch: Tenths,
   closes: Bool,
 ) with scenarios {
-  first = Habit { client: 7, server: 4, report_after: 0, passes: true }
+  first = Habit { client: 7, server: 4, report_after: 0, report: :pass }
   with_relay(() => {
-    var passed = List<(Text, Habit)>(), has_failed = false
+    var passed = List<(Text, Habit)>(), has_failed = false, skips = 0
     command = "sweep repeats=2 batch={batch + 1} cut={if closes { "close" } else { "100ms" }}"
-    transcript = play(command, turn => {
+    transcript = play_with_skips(command, turn => {
       habit = if turn.number == 0 { first } else { habits[turn.number % habits.size] }
       put(turn.client, "x".repeat(habit.client))
       put(turn.server, "x".repeat(habit.server))
       _ = tasks.sleep(100ms * habit.report_after + 50ms)
-      if habit.passes { passed.push((turn.recipe, habit)) } else { has_failed = true }
-      habit.passes
+      match habit.report {
+        :pass => passed.push((turn.recipe, habit))
+        :fail => has_failed = true
+        :skip => skips += 1
+      }
+
+      habit.report
     })
 
     var expected = List<Text>()
@@ -296,7 +305,8 @@ test "whatever the runs do, a place is covered just if one that passed made its 
 
     finding = transcript.closing_lines[0]
     is_whole = expected.all(line => not line.contains("missed"))
-    expect transcript.closing_lines.last_items(2) == expected
+    if skips > 0 { expected.push("skipped {skips}") }
+    expect transcript.closing_lines.last_items(expected.size) == expected
     expect (finding == "clean") == (not has_failed and is_whole)
     expect (finding == "partial") == (not has_failed and not is_whole)
   })

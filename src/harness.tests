@@ -57,6 +57,9 @@ pub fn send_all(sender: net.Conn, receiver: net.Conn, text: Str) -> Heard {
   heard
 }
 
+// What a client can report of a run.
+pub type Word = pass | fail | skip
+
 pub data Run { key: Text, control: net.Conn, client: net.Conn, server: net.Conn }
 
 // Opens a hunt, and dials in to its first run.
