@@ -301,6 +301,22 @@ fn large_sweeps(port: net.Port) {
   check(lines.last() == "covered client 1/100000 missed 2 3 4 5 6", "100,000 places are allowed")
 }
 
+// The most repeats that there can be, each after as many skips as are allowed.
+fn longest_replay(port: net.Port) {
+  control = dial(port, "replay repeats=100 client:1:close")
+  key = read_line(control).trim_prefix("key ")
+  for run in 1..=1010 {
+    (recipe, verdict) = if run <= 1000 { ("client:1:close", "fail") } else { ("uncut", "pass") }
+    check(read_line(control) == "run {recipe}", "a skipped run is made again")
+    ends = [dial(port, "client {key}"), dial(port, "server {key}")]
+    for end in ends { check(read_line(end) == "go", "the run starts") }
+    for end in ends { Net.shutdown(end) }
+    control.add(if run % 10 == 0 { "{verdict}\n" } else { "skip\n" })
+  }
+
+  check(read_to_end(control) == "reliable client:1:close\nskipped 909\n", "every skip is counted")
+}
+
 fn main() {
   program = Env.get("PROGRAM") else panic("PROGRAM isn't set")
   port = settings.port("PORT") else panic("PORT isn't set")
@@ -328,6 +344,7 @@ fn main() {
     many_hunts(port)
     many_sweeps(port)
     large_sweeps(port)
+    longest_replay(port)
   })
 
   check(exec.stop(relay, :term, 10s) is :exited(0), "the relay stops cleanly")
