@@ -83,6 +83,9 @@ fn Session.hunt(edit self, edit connection: listener.Connection, menu: Menu, rep
 
   claim before planner.make_plans(used, _) { used == menu }
 
+  // The places never come from a run that was skipped.
+  claim before Host.found(_) { last Session.run(_, _, _) returned some(:passed) }
+
   var log = journal.new()
   verdict = log.run_until_judged(uncut(), plan => @run(edit connection, Order {
     plan,
@@ -105,6 +108,9 @@ fn Session.sweep(edit self, edit connection: listener.Connection, sweep: Sweep, 
   claim before Session.send_finding(session, _, finding, _) {
     is_true_of(finding, session.runs, repeats)
   }
+
+  // The places never come from a run that was skipped.
+  claim before Host.found(_) { last Session.run(_, _, _) returned some(:passed) }
 
   // It's only clean if no place was left out, and each was cut in a run that passed. If all were,
   // it isn't partial.
@@ -178,12 +184,15 @@ fn Session.replay(edit self, edit connection: listener.Connection, recipe: Plan,
   }
 
   var log = journal.new()
+  prove search.all_passed(log.entries)
   finding = search.confirm(edit log, recipe, repeats, plan => {
     invariant log.entries == @runs
 
     @run(edit connection, Order { plan })
   })
 
+  prove log.entries == @runs
+  prove is_true_of(finding, log.entries, repeats)
   @send_finding(edit connection, finding, [])
 }
 
@@ -241,6 +250,22 @@ fn Session.run(edit self, edit connection: listener.Connection, order: Order) ->
 
   claim if succeeds { Host.has_run_started returned true }
 
+  // Each skip is counted, and any other report starts the row again.
+  claim if succeeds {
+    if result is none {
+      @skips == old @skips + 1 and @skips_in_a_row == old @skips_in_a_row + 1
+    } else {
+      @skips == old @skips and @skips_in_a_row == 0
+    }
+  }
+
+  // The relay gives up at the tenth skip in a row, and at no other report.
+  claim if succeeds { @skips_in_a_row < 10 }
+  claim if fails Misstep.too_many_skips {
+    old @skips_in_a_row >= 9
+      and any listener.Connection.read_line(_, _) returned line { line.utf8_lossy() == "skip" }
+  }
+
   // The cuts that the run made go in the ledger just if it passed.
   claim if succeeds { (Ledger.add called) == (result is some(:passed)) }
   claim before Ledger.add(_, made) { Host.cuts_made_by returned made }
@@ -277,7 +302,7 @@ fn Session.count_skips(edit self, report: Verdict?) {
 
   @skips += 1
   @skips_in_a_row += 1
-  if @skips_in_a_row == skips_to_give_up { fail Misstep.too_many_skips }
+  if @skips_in_a_row >= skips_to_give_up { fail Misstep.too_many_skips }
 }
 
 // Doesn't wait. It fails if the client has hung up.

@@ -41,6 +41,8 @@ pub fn Journal.run_until_judged<E>(
   claim if succeeds { @entries == old @entries + [Entry { plan, verdict: result }] }
 
   loop {
+    invariant @entries == old @entries
+
     if @run(plan, try_plan) is some(verdict) { return verdict }
   }
 }

@@ -61,6 +61,12 @@ pub spec fn all_passed(entries: [Entry]) -> Bool {
   every entry in entries { entry.verdict is :passed }
 }
 
+// A skipped run has no entry. So however many there were, nothing is blamed unless a run failed.
+pub proof fn blame_needs_a_failure(finding: Finding, entries: [Entry], repeats: Repeats) {
+  require is_true_of(finding, entries, repeats) and all_passed(entries)
+  claim finding is :clean | :partial
+}
+
 spec fn was_not_run(plan: Plan, before: [Entry], after: [Entry]) -> Bool {
   times(after, plan, :passed) == times(before, plan, :passed)
     and times(after, plan, :failed) == times(before, plan, :failed)
@@ -85,6 +91,11 @@ pub fn confirm<E>(
 
   claim if succeeds and (result is not :clean or all_passed(old journal.entries)) {
     is_true_of(result, journal.entries, repeats)
+  }
+
+  // No finding rests on fewer verdicts because some runs were skipped.
+  claim if succeeds {
+    journal.entries.size == old journal.entries.size + repeats + 1
   }
 
   claim every other: Plan {
