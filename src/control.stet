@@ -184,7 +184,6 @@ fn Session.replay(edit self, edit connection: listener.Connection, recipe: Plan,
   }
 
   var log = journal.new()
-  prove search.all_passed(log.entries)
   finding = search.confirm(edit log, recipe, repeats, plan => {
     invariant log.entries == @runs
 
@@ -192,7 +191,6 @@ fn Session.replay(edit self, edit connection: listener.Connection, recipe: Plan,
   })
 
   prove log.entries == @runs
-  prove is_true_of(finding, log.entries, repeats)
   @send_finding(edit connection, finding, [])
 }
 

@@ -230,6 +230,8 @@ pub fn explore<E>(
     spec earlier = journal.entries
     if not still_fails(edit journal, plan, try_plan) { continue }
     recipe = narrow(edit journal, plan, try_plan)
+
+    // The flaky recipe in `best` has passed, so narrowing neither runs it nor ends at it.
     prove if best is :flaky(kept, _, _) and times(earlier, kept, :passed) > 0 {
       kept != recipe and was_not_run(kept, earlier, journal.entries)
     }
