@@ -12,14 +12,16 @@
 ## Rules that must always hold
 What this page says of a hunt goes for a sweep too, apart from how a hunt draws its plans.
 
-1. What I receive is always an unchanged prefix of what the other side sent.
+1. What I receive is always an unchanged prefix of what the other side sent, unless it sent TCP
+   urgent data. An urgent byte is lost, since the relay can neither read it nor tell that it came.
 2. When one direction is closed, by a cut or by its sender, the other keeps working.
 3. A recipe is only called reliable if it failed on repeated runs and an uncut run passed.
 4. A recipe repeats the run that it came from: each cut lands on exactly the byte that it names.
 5. Narrowing only removes cuts, and what it leaves is a plan that really failed.
 6. My bytes and my reports never end up in another run, or in someone else's hunt.
 7. A stream only ends cleanly at a planned close or at its sender's own. One that's broken off in
-   any other way is reset, so that a part can't pass for the whole.
+   any other way is reset, so that a part can't pass for the whole. A lost urgent byte doesn't
+   break a stream off, so one that lacks it still ends cleanly.
 8. A place only counts as covered if a run that passed really made that cut, before its report came.
 9. A sweep is only `clean` if every chosen place is covered.
 10. A skipped run is never taken for a failure, or for a pass.
