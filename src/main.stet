@@ -13,6 +13,18 @@ data Options is cli.Cli {
   listen: net.Address,  // where test clients and test servers dial in
 }
 
+// No sender can keep the core to itself. Input is only consumed by a connection's read methods,
+// which let other tasks run every millisecond, even if they never have to wait.
+claim never uses listener.Connection.skip
+claim never uses Net.read except [
+  listener.serve,
+  listener.Connection.read_line,
+  listener.Connection.read_some,
+  listener.Connection.peek,
+  listener.Connection.wait_for,
+  listener.Connection.wait_for_input_or,
+]
+
 // The exit code is 2 for a bad option, and 1 for any other failure.
 fn main() {
   Options { listen: address } = cli.read<Options>("cut-the-stream")

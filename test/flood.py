@@ -1,5 +1,6 @@
 #!/usr/bin/env python3
 """Floods the built relay at full loopback speed, which takes sendfile, and times everyone else."""
+import contextlib
 import os
 import socket
 import subprocess
@@ -56,6 +57,51 @@ def flood_after_close():
     assert run.server.makefile("rb").read() == b"xxxxx"
 
 
+def senders():
+    """Yields a connection in each state that one can be in, with a name for that state."""
+    yield "no first line", socket.create_connection(ADDRESS)
+    yield "refused", dial("client guess")
+
+    run = Run("client:5:600000ms")
+    yield "paused", run.client
+    yield "waiting", dial(f"server {run.key}")
+    yield "control", run.control
+
+    run = Run("client:5:1ms")
+    threads.submit(drain, run.server)
+    yield "carried", run.client
+
+    run = Run("client:5:close server:5:close")
+    yield "cut off", run.server
+    yield "cut off after the other side", run.client
+
+    run = Run("client:5:1ms")
+    run.server.close()
+    yield "receiver gone", run.client
+
+    run = Run("client:0:close server:0:close")
+    run.control.sendall(b"pass\n")
+    yield "run over", run.client
+
+
+def drain(receiver):
+    while receiver.recv(1 << 20):
+        pass
+
+
+def flood_in_every_state():
+    other = Run("client:0:1ms")
+    for state, sender in senders():
+        print(f"flooding: {state}", flush=True)
+        flooding = threads.submit(flood, sender, 1)
+        check_prompt([(other.client, other.server), (other.server, other.client)], 1)
+
+        # In some states the relay rightly holds a sender up, or has hung up on it.
+        with contextlib.suppress(OSError):
+            sender.shutdown(socket.SHUT_WR)
+            flooding.result()
+
+
 command = [os.environ["PROGRAM"], "--listen", "%s:%d" % ADDRESS]
 with (
     tempfile.TemporaryFile(buffering=0) as cached,
@@ -65,6 +111,7 @@ with (
     try:
         cached.write(b"x" * FILE_SIZE)
         relay.stdout.readline()
+        flood_in_every_state()
         flood_after_close()
     finally:
         relay.terminate()
