@@ -14,7 +14,8 @@ What this page says of a hunt goes for a sweep too, apart from how a hunt draws 
 
 1. What I receive is always an unchanged prefix of what the other side sent, unless it sent TCP
    urgent data. An urgent byte is lost, since the relay can neither read it nor tell that it came.
-2. When one direction is closed, by a cut or by its sender, the other keeps working.
+2. When one direction is closed, by a cut or by its sender, the other keeps working, however fast
+   the closed one's sender goes on.
 3. A recipe is only called reliable if it failed on repeated runs and an uncut run passed.
 4. A recipe repeats the run that it came from: each cut lands on exactly the byte that it names.
 5. Narrowing only removes cuts, and what it leaves is a plan that really failed.
@@ -40,7 +41,8 @@ What this page says of a hunt goes for a sweep too, apart from how a hunt draws 
   place, so a client that only listens has to wait for `go` before it half-closes.
 - Bytes that are sent before `go` are kept, and begin the stream. Their sender keeps its place, even
   if it then closes.
-- What a sender sends after its direction was closed is read and dropped.
+- What a sender sends after its direction was closed is read and dropped. That delays others no
+  more than carrying it would, and never gets the sender cut off.
 - An end whose direction the recipe closes keeps its connection until the report. Any other is
   closed within a few seconds once both directions have ended.
 - Cuts at the same offset take place in the recipe's order. One that the stream never reaches does

@@ -49,9 +49,10 @@ fn take_place(edit connection: listener.Connection, side: Side, key: Str) -> Gue
 }
 
 fn take_part(edit connection: listener.Connection, side: Side, guest: Guest) {
-  // Outside `relay`, it only waits. It doesn't write to a socket, or close one.
+  // Outside `relay`, it only waits and reads. It doesn't write to a socket, or close one.
   claim never uses network except [
     relay,
+    listener.Connection.read_some,
     listener.Connection.wait_for,
     listener.Connection.wait_for_input_or,
   ]
@@ -116,14 +117,15 @@ fn say_go(socket: net.ConnId) -> Bool { Net.write(socket, "go\n") is :sent }
 // or it could block in a write and never read its answer.
 fn discard_input(edit connection: listener.Connection, guest: Guest) {
   while not guest.is_released() and not listener.is_draining() {
-    connection.skip(connection.buffered_size())
-    _ = connection.wait_for_input_or(
+    woke = connection.wait_for_input_or(
       guest.changes(),
       drain_check,
       () => guest.is_released(),
     ) catch :closed {
       return wait_for_release(guest)
     }
+
+    if woke is :input { _ = connection.read_some(pump.max_chunk_size) }
   }
 }
 

@@ -16,6 +16,7 @@ data Options is cli.Cli {
 // No sender can keep the core to itself. Input is only consumed by a connection's read methods,
 // which let other tasks run every millisecond, even if they never have to wait.
 claim never uses listener.Connection.skip
+
 claim never uses Net.read except [
   listener.serve,
   listener.Connection.read_line,

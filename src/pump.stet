@@ -7,7 +7,7 @@ import server/listener
 import ./plan { Action, Cut, PauseMs, is_in_stream_order }
 import ./survey { Survey }
 
-const max_chunk_size = 64 << 10
+pub const max_chunk_size = 64 << 10
 
 // Why a direction ended, other than by a cut.
 type Ending = sender_closed | sender_lost | receiver_lost | stopped
