@@ -62,11 +62,17 @@ pub type Word = pass | fail | skip
 
 pub data Run { key: Text, control: net.Conn, client: net.Conn, server: net.Conn }
 
-// Opens a hunt, and dials in to its first run.
-pub fn start_run(command: Str) -> Run {
+// Returns the control connection and the key, once the first run has been announced.
+pub fn open_hunt(command: Str) -> (net.Conn, Text) {
   control = dial(command)
   key: Text = read_line(control).trim_prefix("key ")
   expect read_line(control).starts_with("run ")
+  (control, key)
+}
+
+// Opens a hunt, and dials in to its first run.
+pub fn start_run(command: Str) -> Run {
+  (control, key) = open_hunt(command)
   client = dial("client {key}")
   server = dial("server {key}")
   expect read_line(client) == "go" and read_line(server) == "go"

@@ -181,6 +181,19 @@ fn redial(port: net.Port) {
   })
 }
 
+// The other side dials in before the relay has had time to see the hang-up.
+fn redial_as_run_starts(port: net.Port, side: Str, other_side: Str) {
+  for _ in 0..500 {
+    control = dial(port, "hunt")
+    key = read_line(control).trim_prefix("key ")
+    Net.close(dial(port, "{side} {key}"))
+    second = dial(port, "{side} {key}")
+    other = dial(port, "{other_side} {key}\nGET 1234\r")
+    lines = tasks.limit_waits(5s, () => [read_line(second), read_line(second)])
+    check(lines == ["go", "GET 1234"] and read_line(other) == "go", "the live caller gets the run")
+  }
+}
+
 const block_size = 1_000_003  // A prime, so that a lost or repeated chunk shifts what follows.
 
 fn send_blocks(socket: net.Conn, block: [u8], count: Int) {
@@ -340,6 +353,8 @@ fn main() {
     slow_sender(port)
     held_for_lost_server(port)
     redial(port)
+    redial_as_run_starts(port, "server", "client")
+    redial_as_run_starts(port, "client", "server")
     large_streams(port)
     many_hunts(port)
     many_sweeps(port)
