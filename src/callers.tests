@@ -1,6 +1,8 @@
 // Scenes about which of the callers that dial in get a run.
 import net
+import tasks
 import server/scenarios { wait }
+import ./plan { Side }
 import ./harness { Heard, dial, listen_to, open_hunt, put, with_relay }
 
 test "a server that greeted and closed gives way to a new one, and one that stayed doesn't"
@@ -30,5 +32,64 @@ test "a client that sent its line and half-closed keeps its place" with scenario
     expect listen_to(server) == Heard { text: "go\nGET 1234\r\n", end: :closed }
     put(server, "OK\r\n")
     expect listen_to(client).text == "go\nOK\r\n"
+  })
+}
+
+// What a caller does straight after its first line.
+table Habit   | sends: Bool | closes: Bool {
+  listens     | false       | false
+  greets      | true        | false
+  hangs_up    | false       | true
+  greets_once | true        | true
+}
+
+type Habits = List<Habit> where 1 <= it.size <= 5
+
+// Follows README.md, and uses none of the relay's code. Returns all that each caller is to hear, if
+// they dial one by one, and the other side then dials and sends "!".
+fn expected_fates(side: Side, habits: [Habit]) -> List<Heard> {
+  var fates = List<Heard>(), holder: Int? = none
+  for at, habit in habits {
+    if holder is some(held) and not habits[held].closes {
+      fates.push(Heard { text: "error a {side.name} is already waiting\n", end: :closed })
+      continue
+    }
+
+    if holder is some(held) { fates[held] = Heard { text: "", end: :reset } }
+    if habit is :hangs_up {
+      holder = none
+      fates.push(Heard { text: "", end: :closed })
+    } else {
+      holder = at
+      fates.push(Heard { text: "go\n!", end: :open })
+    }
+  }
+
+  fates
+}
+
+test "whoever dials on a side, the run goes to the right one, with only its bytes" (
+  side: Side,
+  habits: Habits,
+) with scenarios {
+  with_relay(() => {
+    (_control, key) = open_hunt("hunt")
+    var callers = List<net.Conn>()
+    for at, habit in habits {
+      caller = dial("{side.name} {key}")
+      if habit.sends { put(caller, "from {at}") }
+      if habit.closes { Net.shutdown(caller) }
+      callers.push(caller)
+      wait(200ms)
+    }
+
+    other = dial("{if side is :client { "server" } else { "client" }} {key}")
+    put(other, "!")
+    fates = expected_fates(side, habits)
+    expect tasks.map(callers, caller => listen_to(caller)) == fates
+    expect listen_to(other).text == match fates.find_where(fate => fate.end is :open) {
+      some(at) => if habits[at].sends { "go\nfrom {at}" } else { "go\n" }
+      none => ""
+    }
   })
 }

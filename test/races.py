@@ -1,0 +1,106 @@
+#!/usr/bin/env python3
+"""Freezes the built relay while callers come and go, so that it learns of all they did at once."""
+import contextlib
+import itertools
+import os
+import signal
+import socket
+import subprocess
+import time
+
+ADDRESS = ("127.0.0.1", int(os.environ["PORT"]))
+SIDES = [("server", "client"), ("client", "server")]
+
+
+def connect():
+    connection = socket.create_connection(ADDRESS, timeout=10)
+    connection.setsockopt(socket.IPPROTO_TCP, socket.TCP_NODELAY, 1)
+    return connection
+
+
+def dial(greeting, connection=None):
+    connection = connection or connect()
+    connection.sendall(f"{greeting}\n".encode())
+    return connection
+
+
+def read_line(connection):
+    return connection.makefile("rb", buffering=0).readline().decode().strip()
+
+
+def open_hunt(command):
+    control = dial(command)
+    key = read_line(control).removeprefix("key ")
+    assert read_line(control).startswith("run ")
+    return control, key
+
+
+@contextlib.contextmanager
+def frozen():
+    time.sleep(0.002)  # The relay deals with all that came before.
+    relay.send_signal(signal.SIGSTOP)
+    os.waitpid(relay.pid, os.WUNTRACED)
+    try:
+        yield
+    finally:
+        relay.send_signal(signal.SIGCONT)
+
+
+def run_goes_to_live_caller(side, other_side, leavers, connected_early):
+    """Each leaver sends some bytes or none, and closes. A live caller follows them."""
+    control, key = open_hunt("hunt")
+    early = {name: connect() for name in connected_early}
+    first = dial(f"{side} {key}") if "first" in early else None
+    with frozen():
+        stranger = connect()  # Now the relay will take new connections before it reads old ones.
+        for at, sent in enumerate(leavers):
+            leaver = first if first and at == 0 else dial(f"{side} {key}", early.get(at))
+            leaver.sendall(sent)
+            leaver.close()
+        live = dial(f"{side} {key}\nlive", early.get("live"))
+        other = dial(f"{other_side} {key}", early.get("other"))
+    assert [read_line(other), read_line(other), read_line(live)] == ["go", "live", "go"]
+
+
+def run_waits_for_live_caller(side, other_side, connected_early):
+    control, key = open_hunt("hunt")
+    early = {name: connect() for name in connected_early}
+    first = dial(f"{side} {key}") if "first" in early else None
+    with frozen():
+        stranger = connect()
+        (first or dial(f"{side} {key}", early.get(0))).close()
+        other = dial(f"{other_side} {key}", early.get("other"))
+    time.sleep(0.01)
+    live = dial(f"{side} {key}\nlive")
+    assert [read_line(other), read_line(other), read_line(live)] == ["go", "live", "go"]
+
+
+def listener_that_dials_second_gets_run(side, other_side):
+    control, key = open_hunt("hunt")
+    with frozen():
+        first = dial(f"{side} {key}\nhello")
+        second = dial(f"{other_side} {key}")
+        second.shutdown(socket.SHUT_WR)
+    assert [read_line(second), read_line(second), read_line(first)] == ["go", "hello", "go"]
+
+
+def departed_callers():
+    for sides in SIDES:
+        listener_that_dials_second_gets_run(*sides)
+
+        # These have connected before the freeze, in this order. "first" has dialed in as well.
+        for early in [], ["first"], [0], ["other", "first"], ["other", 0]:
+            run_waits_for_live_caller(*sides, early)
+        for early in [], ["first"], ["other", "first"], [0, 1, 2, "live"], ["first", 1, 2, "live"]:
+            for count in 1, 2, 3:
+                for leavers in itertools.product([b"", b"old\n", b"x" * 60_000], repeat=count):
+                    run_goes_to_live_caller(*sides, leavers, early)
+
+
+command = [os.environ["PROGRAM"], "--listen", "%s:%d" % ADDRESS]
+with subprocess.Popen(command, stdout=subprocess.PIPE) as relay:
+    try:
+        relay.stdout.readline()
+        departed_callers()
+    finally:
+        relay.terminate()
