@@ -27,6 +27,7 @@ What this page says of a hunt goes for a sweep too, apart from how a hunt draws 
 9. A sweep is only `clean` if every chosen place is covered.
 10. A skipped run is never taken for a failure, or for a pass.
 11. If I only report `pass` and `fail`, I get the runs and findings that I got before there was `skip`.
+12. A run never goes to a caller that hung up without sending, before the other side dialed.
 
 ## Other rules that a user would notice
 - A report ends its run. Streams that are still open get half a second more, and are then reset.
@@ -36,11 +37,11 @@ What this page says of a hunt goes for a sweep too, apart from how a hunt draws 
   comes too early, it gets that error instead.
 - No error is followed by a `skipped` line, since an error isn't a finding.
 - A hunt ends if a report takes more than an hour, beyond the run's pauses.
-- One client and one server may wait for a hunt's next run, and a second of either is refused if
-  the place is still taken 100 ms later. One that closes without having sent anything gives up its
-  place, so a client that only listens has to wait for `go` before it half-closes.
-- Bytes that are sent before `go` are kept, and begin the stream. Their sender keeps its place, even
-  if it then closes.
+- A second caller on a side is only refused if the place is still taken 100 ms later.
+- A caller that closes without having sent anything gives up its place, unless the other side was
+  already waiting. So a client that only listens should wait for `go` before it half-closes.
+- Bytes that are sent before `go` are kept, and begin the stream if their sender gets the run.
+- A waiting caller that sent bytes and closed gives way to any newcomer, even one that then hangs up.
 - What a sender sends after its direction was closed is read and dropped. That delays others no
   more than carrying it would, and never gets the sender cut off.
 - An end whose direction the recipe closes keeps its connection until the report. Any other is

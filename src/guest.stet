@@ -5,7 +5,8 @@
 import net
 import tasks
 import server/listener
-import ./lobby { Assignment, Guest, Results }
+import ./line { Caller }
+import ./lobby { Assignment, Guest, Refusal, Results }
 import ./plan { Side }
 import ./pump
 
@@ -15,37 +16,33 @@ const max_write_stall = 1h
 // A shutdown doesn't end a guest's waits, so each looks for one this often.
 const drain_check = 500ms
 
-// A waiting guest's task gets this long to see that its caller has hung up.
+// A newcomer waits this long for the caller ahead of it to close, since that close may be on its
+// way.
 const hang_up_lag = 100ms
-const never_woken = tasks.Notify.new()
 
-pub fn serve(edit connection: listener.Connection, side: Side, key: Str) {
-  guest = take_place(edit connection, side, key) catch lobby.Refusal(refusal) {
-    return connection.send(match refusal {
+pub fn serve(edit connection: listener.Connection, id: Int, side: Side, key: Str) {
+  visit(edit connection, id, side, key) catch Refusal(refusal) {
+    connection.send(match refusal {
       :no_such_hunt => "error no such hunt\n"
       :place_taken => "error a {side.name} is already waiting\n"
     })
   }
+}
+
+fn visit(edit connection: listener.Connection, id: Int, side: Side, key: Str) {
+  guest = lobby.join(key, side, Caller { id, socket: connection.socket })
 
   // From here on the hunt decides how long the connection lasts.
   connection.idle_timeout = forever
   connection.evict_when_full = :never
 
   // Other reasons have a goodbye message, which would be taken for part of the stream.
-  take_part(edit connection, side, guest) catch _ { fail listener.EndReason.aborted }
+  take_part(edit connection, side, guest) catch listener.EndReason(_) {
+    fail listener.EndReason.aborted
+  }
 
   // Returning closes the socket cleanly, which could get in ahead of the other task's reset.
   if guest.is_receiving() { fail listener.EndReason.aborted }
-}
-
-// The holder of a place may have hung up, and its task not have seen that yet. So a newcomer tries
-// once more, unless it has hung up itself.
-fn take_place(edit connection: listener.Connection, side: Side, key: Str) -> Guest {
-  lobby.join(key, side, connection.socket) catch :place_taken {
-    woke = connection.wait_for(never_woken, hang_up_lag, () => false)
-    if woke is :peer_closed { fail lobby.Refusal.place_taken }
-    lobby.join(key, side, connection.socket)
-  }
 }
 
 fn take_part(edit connection: listener.Connection, side: Side, guest: Guest) {
@@ -72,12 +69,34 @@ fn take_part(edit connection: listener.Connection, side: Side, guest: Guest) {
 
 // Returns none if the hunt ends first, or if the caller hangs up without having sent anything.
 fn wait_for_run(edit connection: listener.Connection, guest: Guest) -> Assignment? {
+  give_up_at = Clock.monotonic() + hang_up_lag
+
+  // A first line that came before this one may not have been read yet, and could be a newcomer's.
+  _ = tasks.sleep(0s)
   while not listener.is_draining() {
-    woke = connection.wait_for(guest.changes(), drain_check, () => guest.status() is not :waiting)
-    match guest.status() {
+    standing = match guest.status() {
+      :waiting(now) => now
       :in_run(assignment) => return assignment
       :released => return none
-      :waiting => if woke is :peer_closed and connection.buffered_size() == 0 { return none }
+    }
+
+    timeout = match standing {
+      :asked(_) => 0s
+      :ready | :queued => drain_check
+      :replaced => fail listener.EndReason.aborted
+      :dropped => return none
+      :blocked => {
+        left = give_up_at - Clock.monotonic()
+        if left <= 0s { fail Refusal.place_taken }
+        left
+      }
+    }
+
+    match connection.wait_for(guest.changes(), timeout, () => not guest.is_standing(standing)) {
+      :peer_closed =>
+        guest.note_close(if connection.buffered_size() > 0 { :finished } else { :gone })
+      :timed_out => if standing is :asked(turn) { guest.note_look(turn) }
+      :condition_met => {}
     }
   }
 

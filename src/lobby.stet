@@ -3,9 +3,9 @@
 // A hunt's control connection holds a Host, and announces one run at a time. A test client and a
 // test server each hold a Guest, and the run starts when both are there.
 import codec
-import net
 import shared_state { SharedState, Table, Tx, Visitor }
 import tasks
+import ./line { Caller, Presence, Standing, Waiter }
 import ./plan { Cut, Plan, Side }
 import ./pump { MadeCut }
 import ./survey { Aim, Found, Survey }
@@ -19,13 +19,17 @@ pub type Lobby {
   hunts: Table<Text, Hunt> = Table(),
   // The callers whose incoming stream has begun and hasn't ended. That may outlast their hunt.
   receiving: Table<Int, ()> = Table(),
-  next_id: Int = 0,
+  connections: Int = 0,  // how many have been accepted
 }
 
-pub data Caller { id: Int, socket: net.ConnId }
+// `clients` and `servers` are waiting for a run, which they may do while the last one goes on.
+type Hunt {
+  clients: List<Waiter> = [],
+  servers: List<Waiter> = [],
+  turn: Int = 0,
+  stage: Stage = :between_runs,
+}
 
-// `client` and `server` are waiting for a run, which they may do while the last one goes on.
-type Hunt { client: Caller? = none, server: Caller? = none, stage: Stage = :between_runs }
 type Stage = between_runs | announced(Order) | started(Run)
 
 // A run with an `aim` also looks for places to cut.
@@ -60,7 +64,7 @@ type Run {
 pub type Refusal = no_such_hunt | place_taken
 
 // A guest is released once its run has no more need of it, or its run or hunt is over.
-pub type Status = waiting | in_run(Assignment) | released
+pub type Status = waiting(Standing) | in_run(Assignment) | released
 
 // What a guest's task needs to carry its direction.
 pub data Assignment { receiver: Caller, plan: Plan, survey: Survey? }
@@ -83,27 +87,30 @@ fn Run.needs(self, side: Side) -> Bool {
   not @is_stopped and (not @sending.is_empty() or @order.plan.closes(side))
 }
 
+fn Hunt.is_paired(self) -> Bool {
+  line.is_ready(@clients, @servers, @turn) and line.is_ready(@servers, @clients, @turn)
+}
+
 fn Hunt.start_if_ready(edit self) {
-  // A run starts as soon as it's announced and both callers are there. It takes them out of their
-  // places, so that neither can be in a second run.
-  claim if old @stage is :announced(order)
-      and old @client is some(client)
-      and old @server is some(server) {
+  // A run starts as soon as it's announced and both callers are ready. It takes them out of their
+  // lines, so that neither can be in a second run.
+  claim if old @stage is :announced(order) and (old self).is_paired() {
     @stage is :started(run)
       and run.order == order
-      and run.client == client
-      and run.server == server
+      and run.client == (old @clients)[0].caller
+      and run.server == (old @servers)[0].caller
       and made_cuts(self).is_empty()
-      and is_sending(self, client.id)
-      and is_sending(self, server.id)
-      and @client is none
-      and @server is none
+      and is_sending(self, run.client.id)
+      and is_sending(self, run.server.id)
+      and @clients == (old @clients)[1..]
+      and @servers == (old @servers)[1..]
   } else {
     identical(self, old self)
   }
 
-  if @stage is :announced(order) and @client is some(client) and @server is some(server) {
-    self = Hunt { stage: :started(Run { order, client, server, sending: [client.id, server.id] }) }
+  if @stage is :announced(order) and @is_paired() {
+    (client, server) = (@clients.remove(0).caller, @servers.remove(0).caller)
+    @stage = :started(Run { order, client, server, sending: [client.id, server.id] })
   }
 }
 
@@ -113,22 +120,28 @@ fn Hunt.announce(edit self, order: Order) {
 }
 
 fn Hunt.join(edit self, side: Side, caller: Caller) {
-  // Nobody loses their place to a newcomer, and a run that's under way never gains one.
-  claim succeeds == if side is :client { old @client is none } else { old @server is none }
-  claim if fails { identical(self, old self) }
-  claim if old @stage is :started(_) { identical(@stage, old @stage) }
+  // A run that's under way never gains a newcomer, and none starts until everyone has looked again.
+  claim identical(@stage, old @stage) and @turn > old @turn
 
-  // The newcomer takes its own side's place, and nobody else's.
-  claim if succeeds {
-    client = if side is :client { some(caller) } else { old @client }
-    server = if side is :server { some(caller) } else { old @server }
-    (@client == client and @server == server)
-      or (@stage is :started(run) and run.client == client and run.server == server)
+  // The newcomer goes to the back of its own side's line, and takes nobody's place.
+  claim {
+    newcomer = [Waiter { caller, joined: @turn }]
+    if side is :client {
+      @clients == old @clients + newcomer and @servers == old @servers
+    } else {
+      @servers == old @servers + newcomer and @clients == old @clients
+    }
   }
 
-  edit place = if side is :client { @client } else { @server }
-  if place is not none { fail Refusal.place_taken }
-  place = caller
+  @turn += 1
+  edit waiters = if side is :client { @clients } else { @servers }
+  waiters.push(Waiter { caller, joined: @turn })
+}
+
+// Records what a waiting caller's task has seen.
+fn Hunt.note(edit self, id: Int, change: fn(edit Waiter)) {
+  if line.find(@clients, id) is some(at) { change(edit @clients[at]) }
+  if line.find(@servers, id) is some(at) { change(edit @servers[at]) }
   @start_if_ready()
 }
 
@@ -173,11 +186,12 @@ fn Hunt.leave(edit self, id: Int) {
   claim spares_others(old self, self, id)
 
   // It gives up its own place, and nobody else's.
-  claim @client == if (old @client)?.id == id { none } else { old @client }
-  claim @server == if (old @server)?.id == id { none } else { old @server }
+  claim @clients == (old @clients).filter(waiter => waiter.caller.id != id)
+  claim @servers == (old @servers).filter(waiter => waiter.caller.id != id)
 
-  if @client?.id == id { @client = none }
-  if @server?.id == id { @server = none }
+  @clients.retain(waiter => waiter.caller.id != id)
+  @servers.retain(waiter => waiter.caller.id != id)
+  @turn += 1
   @finish_sending(id, Results {})
 }
 
@@ -214,7 +228,14 @@ fn Hunt.status(self, id: Int) -> Status {
         or (id == run.server.id and assignment.receiver == run.client))
   }
 
-  if @client?.id == id or @server?.id == id { return :waiting }
+  if line.find(@clients, id) is some(at) {
+    return :waiting(line.standing(@clients, at, @servers, @turn))
+  }
+
+  if line.find(@servers, id) is some(at) {
+    return :waiting(line.standing(@servers, at, @clients, @turn))
+  }
+
   :started(run) = @stage else return :released
   if id == run.client.id and run.needs(:client) { return :in_run(run.assignment(:client)) }
   if id == run.server.id and run.needs(:server) { return :in_run(run.assignment(:server)) }
@@ -229,16 +250,14 @@ spec fn spares_other_hunts(before: Lobby, after: Lobby, key: Str) -> Bool {
   }
 }
 
-fn Lobby.admit(edit self, key: Str, side: Side, socket: net.ConnId) -> Int {
+fn Lobby.admit(edit self, key: Str, side: Side, caller: Caller) {
   claim spares_other_hunts(old self, self, key)
 
   // Without a hunt's exact key, a caller gets the same refusal whatever hunts there are.
   claim (fails :no_such_hunt) == not (old @hunts).has(key)
 
-  @next_id += 1
   edit hunt = @hunts.get_to_edit(key) else fail Refusal.no_such_hunt
-  hunt.join(side, Caller { id: @next_id, socket })
-  @next_id
+  hunt.join(side, caller)
 }
 
 // Does nothing if the hunt is over.
@@ -248,6 +267,14 @@ fn Lobby.update(edit self, edit tx: Tx, key: Str, change: fn(edit Hunt)) {
   edit hunt = @hunts.get_to_edit(key) else return
   change(edit hunt)
   tx.wake_all(changes_to(key))
+}
+
+// Returns the id of a connection that has just been accepted.
+pub fn count_connection() -> Int {
+  shared_state.change(Hunts, (lobby, _) => {
+    lobby.connections += 1
+    lobby.connections
+  })
 }
 
 // The control connection's hold on its hunt, which ends when this is dropped.
@@ -304,13 +331,13 @@ fn Host.wait_for_quiet(self, timeout: Duration) {
 // A test client's or test server's place in a hunt, which is given up when this is dropped.
 pub unique type Guest { key: Text, id: Int } cleanup leave(key, id)
 
-pub fn join(key: Str, side: Side, socket: net.ConnId) -> Guest fails Refusal {
-  id = shared_state.change(Hunts, (lobby, tx) => {
+pub fn join(key: Str, side: Side, caller: Caller) -> Guest fails Refusal {
+  shared_state.change(Hunts, (lobby, tx) => {
     tx.wake_all(changes_to(key))
-    lobby.admit(key, side, socket)
+    lobby.admit(key, side, caller)
   })
 
-  Guest { key, id }
+  Guest { key, id: caller.id }
 }
 
 fn leave(key: Str, id: Int) {
@@ -328,6 +355,26 @@ pub fn Guest.status(self) -> Status {
     Hunts,
     lobby => lobby.hunts.get(@key).map(hunt => hunt.status(@id)) else :released,
   )
+}
+
+pub fn Guest.note_close(self, presence: Presence) {
+  @note(waiter => { waiter.presence = presence })
+}
+
+// The guest has looked at its connection since `turn` began, and has noted any close.
+pub fn Guest.note_look(self, turn: Int) {
+  @note(waiter => { waiter.looked = turn })
+}
+
+fn Guest.note(self, change: pure fn(edit Waiter)) {
+  shared_state.change(
+    Hunts,
+    (lobby, tx) => lobby.update(edit tx, @key, hunt => hunt.note(@id, change)),
+  )
+}
+
+pub fn Guest.is_standing(self, standing: Standing) -> Bool {
+  @status() is :waiting(now) and now == standing
 }
 
 pub fn Guest.is_released(self) -> Bool { @status() is :released }

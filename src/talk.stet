@@ -5,11 +5,13 @@ import server/listener
 import ./command
 import ./control
 import ./guest
+import ./lobby
 
 const max_line_size = 4096
 
 pub const options: listener.Options = listener.Options {
   shutdown_timeout: 4s,
+  queues_new_callers: false,  // A busy listener would serve them out of order.
   files_per_connection: 0,
   memory_per_connection: 512 << 10,
   // The longest sweep needs about half of this memory, for its places, plans and runs.
@@ -17,12 +19,13 @@ pub const options: listener.Options = listener.Options {
 }
 
 pub fn handle_connection(edit connection: listener.Connection) {
+  id = lobby.count_connection()
   connection.mark_idle()
   line = connection.read_line(max_line_size).utf8_lossy()
   parsed = command.parse(line) catch bad { return connection.send("error {bad.reason}\n") }
   match parsed {
     :control(job) => control.serve(edit connection, job)
-    :join(side, key) => guest.serve(edit connection, side, key)
+    :join(side, key) => guest.serve(edit connection, id, side, key)
   }
 }
 

@@ -37,7 +37,7 @@ def open_hunt(command):
 
 @contextlib.contextmanager
 def frozen():
-    time.sleep(0.002)  # The relay deals with all that came before.
+    read_line(dial("client guess"))  # By its answer, the relay has taken all that came before.
     relay.send_signal(signal.SIGSTOP)
     os.waitpid(relay.pid, os.WUNTRACED)
     try:
