@@ -3,7 +3,7 @@ import net
 import tasks
 import server/scenarios { wait }
 import ./plan { Side }
-import ./harness { Heard, dial, listen_to, open_hunt, put, with_relay }
+import ./harness { Heard, dial, listen_to, open_hunt, put, read_line, start_run, with_relay }
 
 test "a server that greeted and closed gives way to a new one, and one that stayed doesn't"
     with scenarios {
@@ -32,6 +32,46 @@ test "a client that sent its line and half-closed keeps its place" with scenario
     expect listen_to(server) == Heard { text: "go\nGET 1234\r\n", end: :closed }
     put(server, "OK\r\n")
     expect listen_to(client).text == "go\nOK\r\n"
+  })
+}
+
+const under_way = Heard { text: "error a run is under way\n", end: :closed }
+
+test "a client's retry is refused, and doesn't become the next run" with scenarios {
+  with_relay(() => {
+    (control, key) = open_hunt("replay repeats=2 server:1:close")
+    for (answer, report, next_line) in [
+      ("O", "fail", "run server:1:close"),
+      ("O", "fail", "run uncut"),
+      ("OK\r\n", "pass", "reliable server:1:close"),
+    ] {
+      (server, client) = (dial("server {key}"), dial("client {key}"))
+      expect read_line(client) == "go" and read_line(server) == "go"
+      put(client, "GET 1234\r\n")
+      expect listen_to(server).text == "GET 1234\r\n"
+      put(server, "OK\r\n")
+      Net.shutdown(server)
+      expect listen_to(client) == Heard { text: answer, end: :closed }
+
+      retry = dial("client {key}")
+      put(retry, "retry")
+      expect listen_to(retry) == under_way
+      put(control, "{report}\n")
+      expect read_line(control) == next_line
+    }
+  })
+}
+
+test "a server may dial ahead during a run" with scenarios {
+  with_relay(() => {
+    run = start_run("hunt")
+    put(run.client, "GET 1234\r\n")
+    server = dial("server {run.key}")
+    expect listen_to(server) == Heard { text: "", end: :open }
+    put(run.control, "pass\n")
+    expect read_line(run.control).starts_with("run ")
+    client = dial("client {run.key}")
+    expect read_line(client) == "go" and read_line(server) == "go"
   })
 }
 
