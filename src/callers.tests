@@ -62,6 +62,46 @@ test "a client's retry is refused, and doesn't become the next run" with scenari
   })
 }
 
+// When a stray client dials in.
+type Timing = before_start | while_carrying | after_streams | after_report
+
+test "a stray client never gets a later run, and one that waits for its line does" with scenarios {
+  timing = each(Timing.all)
+  habit = each(Habit.all)
+  with_relay(() => {
+    (control, key) = open_hunt("replay repeats=2 client:9:1ms")
+    client = dial("client {key}")
+    wait(10ms)
+    var strays = List<net.Conn>()
+    if timing is :before_start { strays.push(dial_and_act(:client, key, habit, "stray")) }
+    server = dial("server {key}")
+    expect read_line(client) == "go" and read_line(server) == "go"
+    next_server = dial("server {key}")
+    if timing is :while_carrying { strays.push(dial_and_act(:client, key, habit, "stray")) }
+
+    // An open stream holds the next run back for half a second after the report.
+    if timing is not :after_report { Net.shutdown(client) }
+    Net.shutdown(server)
+    if timing is :after_streams { strays.push(dial_and_act(:client, key, habit, "stray")) }
+    put(control, "fail\n")
+    if timing is :after_report {
+      wait(400ms)
+      strays.push(dial_and_act(:client, key, habit, "stray"))
+    }
+
+    expect read_line(control) == "run client:9:1ms"
+    wait(1s)
+    next_client = dial_and_act(:client, key, :greets, "real")
+    expect read_line(next_client) == "go" and listen_to(next_server).text == "go\nreal"
+    expect listen_to(strays[0])
+      == if timing is :before_start {
+        Heard { text: "error a client is already waiting\n", end: :closed }
+      } else {
+        under_way
+      }
+  })
+}
+
 test "a server may dial ahead during a run" with scenarios {
   with_relay(() => {
     run = start_run("hunt")
@@ -81,6 +121,13 @@ table Habit   | sends: Bool | closes: Bool {
   greets      | true        | false
   hangs_up    | false       | true
   greets_once | true        | true
+}
+
+fn dial_and_act(side: Side, key: Str, habit: Habit, greeting: Str) -> net.Conn {
+  caller = dial("{side.name} {key}")
+  if habit.sends { put(caller, greeting) }
+  if habit.closes { Net.shutdown(caller) }
+  caller
 }
 
 type Habits = List<Habit> where 1 <= it.size <= 5
@@ -116,10 +163,7 @@ test "whoever dials on a side, the run goes to the right one, with only its byte
     (_control, key) = open_hunt("hunt")
     var callers = List<net.Conn>()
     for at, habit in habits {
-      caller = dial("{side.name} {key}")
-      if habit.sends { put(caller, "from {at}") }
-      if habit.closes { Net.shutdown(caller) }
-      callers.push(caller)
+      callers.push(dial_and_act(side, key, habit, "from {at}"))
       wait(200ms)
     }
 

@@ -29,6 +29,8 @@ type Hunt {
   turn: Int = 0,
   stage: Stage = :between_runs,
 }
+  // No client waits from the start of one run until the next is announced, so none is carried over.
+  claim if @stage is :started(_) { @clients.is_empty() }
 
 type Stage = between_runs | announced(Order) | started(Run)
 

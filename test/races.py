@@ -97,10 +97,34 @@ def departed_callers():
                     run_goes_to_live_caller(*sides, leavers, early)
 
 
+def retry_is_refused(crowd_size, is_connected_early):
+    """The retry comes before the report, but may be behind a crowd in the system's queue."""
+    control, key = open_hunt("replay client:9:1ms")
+    with dial(f"client {key}") as client, dial(f"server {key}") as server:
+        assert read_line(client) == read_line(server) == "go"
+    server = dial(f"server {key}")
+    early = connect() if is_connected_early else None
+    with frozen():
+        control.sendall(b"fa")  # Now the relay will read the report first.
+        crowd = [connect() for _ in range(crowd_size)]
+        retry = dial(f"client {key}\nretry", early)
+        control.sendall(b"il\n")
+    assert read_line(retry) == "error a run is under way"
+    assert read_line(control) == "run client:9:1ms"
+    client = dial(f"client {key}\nreal")
+    assert [read_line(client), read_line(server), read_line(server)] == ["go", "go", "real"]
+
+
+def stray_clients():
+    for crowd_size, is_connected_early, _ in itertools.product([0, 5, 100], [False, True], range(5)):
+        retry_is_refused(crowd_size, is_connected_early)
+
+
 command = [os.environ["PROGRAM"], "--listen", "%s:%d" % ADDRESS]
 with subprocess.Popen(command, stdout=subprocess.PIPE) as relay:
     try:
         relay.stdout.readline()
         departed_callers()
+        stray_clients()
     finally:
         relay.terminate()
