@@ -1,13 +1,9 @@
 # Notes
 
 ## Open questions about the spec
-- **What if a run that confirms a recipe is skipped?** Those are a recipe's repeats and the uncut run
-  after them, which is all of a replay. Today such a run is made again, so that `reliable` still
-  takes `repeats` failures and an uncut pass (rule 3), and a skip doesn't break their row. The
-  alternative is to start the repeats over.
-- **Is a skipped plan run if it comes up again?** A hunt may draw the same plan twice, and narrowing
-  may reach one twice. Today it's run, since it hasn't passed and may be the one that shows the bug.
-  A hunt still tries no more than `tries` plans. The alternative is to drop it, like one that passed.
+- **When has a client dialed in?** Today it's when its first line reaches the relay. So one that
+  connects during a run, but sends that line after the next is announced, joins the next. The
+  alternative is to go by the connection, and refuse a client that connects ahead of its `run` line.
 
 ## Rules that must always hold
 What this page says of a hunt goes for a sweep too, apart from how a hunt draws its plans.
@@ -28,6 +24,7 @@ What this page says of a hunt goes for a sweep too, apart from how a hunt draws 
 10. A skipped run is never taken for a failure, or for a pass.
 11. If I only report `pass` and `fail`, I get the runs and findings that I got before there was `skip`.
 12. A run never goes to a caller that hung up without sending, before the other side dialed.
+13. A client that dials in during one run never takes part in another.
 
 ## Other rules that a user would notice
 - A report ends its run. Streams that are still open get half a second more, and are then reset.
@@ -35,9 +32,13 @@ What this page says of a hunt goes for a sweep too, apart from how a hunt draws 
   and ends the hunt. So a server that's gone for good means an error, and no finding.
 - The tenth skip in a row ends its run like any report, before it gets `error too many skips`. If it
   comes too early, it gets that error instead.
+- A skipped run that was to confirm a recipe is made again, and doesn't break the row of failures.
+- A skipped plan is run if it comes up again. A hunt still tries no more than `tries` plans.
 - No error is followed by a `skipped` line, since an error isn't a finding.
 - A hunt ends if a report takes more than an hour, beyond the run's pauses.
-- A second caller on a side is only refused if the place is still taken 100 ms later.
+- A second caller on a side is only refused if the place is still taken 100 ms later. If the run
+  starts by then, a second server waits for the next, and a second client is told that one is
+  already waiting.
 - A caller that closes without having sent anything gives up its place, unless the other side was
   already waiting. So a client that only listens should wait for `go` before it half-closes.
 - Bytes that are sent before `go` are kept, and begin the stream if their sender gets the run.

@@ -268,6 +268,8 @@ fn Session.run(edit self, edit connection: listener.Connection, order: Order) ->
   claim if succeeds { (Ledger.add called) == (result is some(:passed)) }
   claim before Ledger.add(_, made) { Host.cuts_made_by returned made }
 
+  // A client that dialed during the last run has to be refused before this one is announced.
+  lobby.catch_up()
   if has_unread_input(edit connection) { fail Misstep.unasked }
   @host.announce_run(order)
   connection.send("run {order.plan.recipe()}\n")

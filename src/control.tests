@@ -189,12 +189,13 @@ test "the hour for a report comes on top of the pauses in both directions" with 
 test "a report that's sent twice doesn't count for the next run" with scenarios {
   with_relay(() => {
     run = start_run("replay repeats=2 client:1:20ms")
-    waiting = [dial("client {run.key}"), dial("server {run.key}")]
+    (client, server) = (dial("client {run.key}"), dial("server {run.key}"))
     wait(1s)
     put(run.control, "fail\nfail\n")
     expect listen_to(run.control)
       == Heard { text: "error a report came before its run\n", end: :closed }
-    expect waiting.all(socket => listen_to(socket) == Heard { text: "", end: :closed })
+    expect listen_to(client) == Heard { text: "error a run is under way\n", end: :closed }
+    expect listen_to(server) == Heard { text: "", end: :closed }
   })
 }
 

@@ -25,6 +25,7 @@ pub fn serve(edit connection: listener.Connection, id: Int, side: Side, key: Str
     connection.send(match refusal {
       :no_such_hunt => "error no such hunt\n"
       :place_taken => "error a {side.name} is already waiting\n"
+      :run_under_way => "error a run is under way\n"
     })
   }
 }
@@ -76,6 +77,7 @@ fn wait_for_run(edit connection: listener.Connection, guest: Guest) -> Assignmen
   while not listener.is_draining() {
     standing = match guest.status() {
       :waiting(now) => now
+      :passed_over => fail Refusal.place_taken
       :in_run(assignment) => return assignment
       :released => return none
     }

@@ -1,7 +1,7 @@
 // Scenes about how a run's streams end.
 import server/scenarios { kill, send_sigterm, wait }
 import ./plan { Side }
-import ./harness { Heard, Run, dial, listen_to, put, read_line, start_run, with_relay }
+import ./harness { Heard, Run, dial, listen_to, open_hunt, put, read_line, start_run, with_relay }
 
 type Stop = report | bad_report | hang_up | shutdown | crash
 
@@ -131,14 +131,23 @@ test "a reset is passed on as a reset, and the hunt goes on" with scenarios {
   })
 }
 
-test "a caller that hangs up while it waits gives up its place" with scenarios {
-  side = each(Side.all)
+// Gives `scene` each first line with which a caller has to wait. Only a server may during a run.
+fn with_each_wait(scene: fn(Str)) {
+  (side, is_in_run) = each((Side.client, false), (Side.server, false), (Side.server, true))
   with_relay(() => {
-    run = start_run("hunt")
-    first = dial("{side.name} {run.key}")
+    (_control, key) = open_hunt("hunt")
+    ends = if is_in_run { [dial("client {key}"), dial("server {key}")] } else { List<net.Conn>() }
+    for end in ends { expect read_line(end) == "go" }
+    scene("{side.name} {key}")
+  })
+}
+
+test "a caller that hangs up while it waits gives up its place" with scenarios {
+  with_each_wait(greeting => {
+    first = dial(greeting)
     Net.shutdown(first)
     expect listen_to(first) == Heard { text: "", end: :closed }
-    expect listen_to(dial("{side.name} {run.key}")) == Heard { text: "", end: :open }
+    expect listen_to(dial(greeting)) == Heard { text: "", end: :open }
   })
 }
 
@@ -171,13 +180,11 @@ test "a client that goes on sending to a server that has gone soon gets an error
 }
 
 test "a caller that hangs up and dials again at once gets its place back" with scenarios {
-  side = each(Side.all)
   hang_ups = each(1, 2)
-  with_relay(() => {
-    run = start_run("hunt")
+  with_each_wait(greeting => {
     heard = simulate(only: [], () => {
-      for _ in 0..hang_ups { Net.close(dial("{side.name} {run.key}")) }
-      listen_to(dial("{side.name} {run.key}"))
+      for _ in 0..hang_ups { Net.close(dial(greeting)) }
+      listen_to(dial(greeting))
     })
 
     expect heard == Heard { text: "", end: :open }

@@ -12,6 +12,9 @@ import ./survey { Aim, Found, Survey }
 
 const hunt_changed = tasks.Notify.new()
 
+// How many connections Linux queues for a listener, by default.
+const max_queued = 4096
+
 pub shared port Hunts = SharedState<Lobby>
 
 // Each row belongs to a connection, so the listener's limit on those bounds the tables.
@@ -22,7 +25,7 @@ pub type Lobby {
   connections: Int = 0,  // how many have been accepted
 }
 
-// `clients` and `servers` are waiting for a run, which they may do while the last one goes on.
+// `clients` and `servers` are waiting for a run, which a server may do while the last one goes on.
 type Hunt {
   clients: List<Waiter> = [],
   servers: List<Waiter> = [],
@@ -61,12 +64,13 @@ type Run {
   sending: List<Int>,             // the callers whose direction hasn't ended
   results: Results = Results {},  // of the directions that have ended
   is_stopped: Bool = false,
+  passed_over: List<Waiter> = [],  // the clients that were waiting behind this one
 }
 
-pub type Refusal = no_such_hunt | place_taken
+pub type Refusal = no_such_hunt | place_taken | run_under_way
 
 // A guest is released once its run has no more need of it, or its run or hunt is over.
-pub type Status = waiting(Standing) | in_run(Assignment) | released
+pub type Status = waiting(Standing) | passed_over | in_run(Assignment) | released
 
 // What a guest's task needs to carry its direction.
 pub data Assignment { receiver: Caller, plan: Plan, survey: Survey? }
@@ -104,7 +108,7 @@ fn Hunt.start_if_ready(edit self) {
       and made_cuts(self).is_empty()
       and is_sending(self, run.client.id)
       and is_sending(self, run.server.id)
-      and @clients == (old @clients)[1..]
+      and run.passed_over == (old @clients)[1..]
       and @servers == (old @servers)[1..]
   } else {
     identical(self, old self)
@@ -112,7 +116,8 @@ fn Hunt.start_if_ready(edit self) {
 
   if @stage is :announced(order) and @is_paired() {
     (client, server) = (@clients.remove(0).caller, @servers.remove(0).caller)
-    @stage = :started(Run { order, client, server, sending: [client.id, server.id] })
+    passed_over = replace(edit @clients, [])
+    @stage = :started(Run { order, client, server, sending: [client.id, server.id], passed_over })
   }
 }
 
@@ -122,11 +127,15 @@ fn Hunt.announce(edit self, order: Order) {
 }
 
 fn Hunt.join(edit self, side: Side, caller: Caller) {
+  // A client is refused just while a run is under way, and a server never is.
+  claim fails == (side is :client and old @stage is :started(_))
+  claim if fails { identical(self, old self) }
+
   // A run that's under way never gains a newcomer, and none starts until everyone has looked again.
-  claim identical(@stage, old @stage) and @turn > old @turn
+  claim if succeeds { identical(@stage, old @stage) and @turn > old @turn }
 
   // The newcomer goes to the back of its own side's line, and takes nobody's place.
-  claim {
+  claim if succeeds {
     newcomer = [Waiter { caller, joined: @turn }]
     if side is :client {
       @clients == old @clients + newcomer and @servers == old @servers
@@ -135,6 +144,7 @@ fn Hunt.join(edit self, side: Side, caller: Caller) {
     }
   }
 
+  if side is :client and @stage is :started(_) { fail Refusal.run_under_way }
   @turn += 1
   edit waiters = if side is :client { @clients } else { @servers }
   waiters.push(Waiter { caller, joined: @turn })
@@ -239,6 +249,7 @@ fn Hunt.status(self, id: Int) -> Status {
   }
 
   :started(run) = @stage else return :released
+  if line.find(run.passed_over, id) is not none { return :passed_over }
   if id == run.client.id and run.needs(:client) { return :in_run(run.assignment(:client)) }
   if id == run.server.id and run.needs(:server) { return :in_run(run.assignment(:server)) }
   :released
@@ -278,6 +289,18 @@ pub fn count_connection() -> Int {
     lobby.connections
   })
 }
+
+// Lets the relay read the first lines that have reached it. Their connections may still be in the
+// system's queue, and the listener only takes a few from there before it lets other tasks run.
+pub fn catch_up() {
+  last_queued = connection_count() + max_queued
+  while connection_count() <= last_queued {
+    before = connection_count()
+    if tasks.sleep(0s) is not :woke or connection_count() == before { return }
+  }
+}
+
+fn connection_count() -> Int { shared_state.read(Hunts, lobby => lobby.connections) }
 
 // The control connection's hold on its hunt, which ends when this is dropped.
 pub unique type Host { pub readonly key: Text } cleanup close_hunt(key)
