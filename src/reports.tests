@@ -188,6 +188,26 @@ test "a skipped plan changes none of a hunt's runs" with scenarios {
   })
 }
 
+test "a hunt whose plans were all skipped is partial, and one pass makes it clean" with scenarios {
+  passing = each(2..=10)
+  with_relay(() => {
+    expect play("hunt tries=9", (run, _) => skip_if(run > 1)).closing_lines
+      == ["partial", "skipped 9"]
+    expect play("hunt tries=9", (run, _) => skip_if(run > 1 and run != passing)).closing_lines
+      == ["clean", "skipped 8"]
+  })
+}
+
+test "a hunt with nowhere to cut is clean" with scenarios {
+  with_relay(() => {
+    run = start_run("hunt stall=off close=off")
+    _ = send_all(run.client, run.server, "?")
+    _ = send_all(run.server, run.client, "!")
+    put(run.control, "pass\n")
+    expect listen_to(run.control) == Heard { text: "clean\n", end: :closed }
+  })
+}
+
 test "a hunt finds its bug past a skipped plan, or a skip while narrowing" with scenarios {
   first_reports = each("pass skip", "pass fail skip").words().list()
   with_relay(() => {
