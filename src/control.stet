@@ -83,6 +83,21 @@ fn Session.hunt(edit self, edit connection: listener.Connection, menu: Menu, rep
 
   claim before planner.make_plans(used, _) { used == menu }
 
+  // If there were plans to try, it's only clean if a run with a cut passed. It's only partial if
+  // there were, and none of them was judged.
+  claim before Session.send_finding(session, _, finding, _) {
+    if finding is :clean | :partial {
+      any planner.make_plans(_, _) returned plans {
+        if finding is :clean {
+          plans.is_empty()
+            or any entry in session.runs { entry.verdict is :passed and not entry.plan.is_uncut() }
+        } else {
+          not plans.is_empty() and every entry in session.runs { not plans.has(entry.plan) }
+        }
+      }
+    }
+  }
+
   // The places never come from a run that was skipped.
   claim before Host.found(_) { last Session.run(_, _, _) returned some(:passed) }
 

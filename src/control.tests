@@ -84,7 +84,8 @@ fn audit(transcript: Transcript, repeats: Int) {
     else => {
       // Every cut of these sweeps is made, so only a skipped one can be missed.
       is_missing = transcript.closing_lines.any(line => line.contains("missed"))
-      expect kind == if skips > 0 and is_missing { "partial" } else { "clean" }
+      is_untried = reports.all(report => report.recipe == "uncut")
+      expect kind == if skips > 0 and (is_missing or is_untried) { "partial" } else { "clean" }
       expect reports.all(report => report.word is :pass)
     }
   }
@@ -114,7 +115,7 @@ test "whatever the client reports, the finding is true of it" with scenarios {
 data Stretch { skips: Skips, has_failed: Bool }
 type Skips = Int where 0 <= it <= 11
 type Stretches = List<Stretch> where 1 <= it.size <= 6
-type Kind = hunt | sweep | replay
+type Kind = hunt | short_hunt | sweep | replay
 
 test "whichever runs are skipped, the finding is true of the rest" (
   kind: Kind,
@@ -123,6 +124,7 @@ test "whichever runs are skipped, the finding is true of the rest" (
 ) with scenarios {
   command = match kind {
     :hunt => "hunt tries=12 repeats=2"
+    :short_hunt => "hunt tries=2 repeats=2"
     :sweep => "sweep batch=2 repeats=2"
     :replay => "replay repeats=2 server:1:close"
   }
