@@ -25,6 +25,7 @@ What this page says of a hunt goes for a sweep too, apart from how a hunt draws 
 11. If I only report `pass` and `fail`, I get the runs and findings that I got before there was `skip`.
 12. A run never goes to a caller that hung up without sending, before the other side dialed.
 13. A client that dials in during one run never takes part in another.
+14. A hunt that had plans to try is only `clean` if a run with a cut passed.
 
 ## Other rules that a user would notice
 - A report ends its run. Streams that are still open get half a second more, and are then reset.

@@ -112,7 +112,9 @@ fn Session.hunt(edit self, edit connection: listener.Connection, menu: Menu, rep
   spots = @host.found().spots
   plans = planner.make_plans(menu, spots)
   finding = @explore(edit connection, edit log, plans, repeats)
-  @send_finding(edit connection, finding, spots)
+  is_partial =
+    finding is :clean and not plans.is_empty() and plans.all(plan => log.count(plan, :passed) == 0)
+  @send_finding(edit connection, if is_partial { :partial } else { finding }, spots)
 }
 
 fn Session.sweep(edit self, edit connection: listener.Connection, sweep: Sweep, repeats: Repeats) {

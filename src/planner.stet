@@ -41,12 +41,20 @@ fn Deck.deal(edit self, edit rng: random.Rng) -> Cut {
 }
 
 fn Deck.deal_up_to(edit self, limit: Int, edit rng: random.Rng, edit cuts: List<Cut>) {
-  for _ in 0..=rng.below(limit) { _ = cuts.push_unique(@deal(edit rng)) }
+  claim not cuts.is_empty()
+
+  for dealt in 0..rng.below(limit) + 1 {
+    invariant dealt == 0 or not cuts.is_empty()
+
+    _ = cuts.push_unique(@deal(edit rng))
+  }
 }
 
 // The tries are shared evenly among the kinds of cut, with the mildest first, so that a bug that a
 // split can show isn't blamed on a close.
 pub fn make_plans(menu: Menu, spots: [Spot]) -> List<Plan> {
+  claim every plan in result { not plan.is_uncut() }
+
   inner_spots = spots.filter(spot => spot.kind is not :edge)
   var decks = List<Deck>()
   if menu.split is some(ms) {
@@ -67,6 +75,8 @@ pub fn make_plans(menu: Menu, spots: [Spot]) -> List<Plan> {
 
   var rng = random.new(menu.seed), plans = List<Plan>()
   for attempt in 0..menu.tries {
+    invariant every plan in plans { not plan.is_uncut() }
+
     turn = attempt * decks.size / menu.tries
     var cuts = List<Cut>()
     if has_splits and turn > 0 and rng.chance(0.5) {

@@ -10,7 +10,7 @@ pub type Finding =
   | reliable(recipe: Plan)
   | flaky(recipe: Plan, failures: Int, runs: Int)
   | broken(suspect: Plan)  // An uncut run failed, either at the start or after `suspect` did.
-  | partial                // No run of a sweep failed, but some of its places aren't covered.
+  | partial                // No run failed, but a sweep missed places, or a hunt judged no plan.
   | clean
 
 pub fn Finding.line(self) -> Text {
