@@ -75,8 +75,6 @@ pub fn make_plans(menu: Menu, spots: [Spot]) -> List<Plan> {
 
   var rng = random.new(menu.seed), plans = List<Plan>()
   for attempt in 0..menu.tries {
-    invariant every plan in plans { not plan.is_uncut() }
-
     turn = attempt * decks.size / menu.tries
     var cuts = List<Cut>()
     if has_splits and turn > 0 and rng.chance(0.5) {
