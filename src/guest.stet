@@ -73,7 +73,7 @@ fn wait_for_run(edit connection: listener.Connection, guest: Guest) -> Assignmen
   give_up_at = Clock.monotonic() + hang_up_lag
 
   // A first line that came before this one may not have been read yet, and could be a newcomer's.
-  _ = tasks.sleep(0s)
+  lobby.let_others_read()
   while not listener.is_draining() {
     standing = match guest.status() {
       :waiting(now) => now

@@ -290,13 +290,17 @@ pub fn count_connection() -> Int {
   })
 }
 
+// Lets each task whose input has arrived run, and returns false if this one is canceled. A sleep of
+// 0s won't do, since it doesn't make the runtime look for input.
+pub fn let_others_read() -> ignorable Bool { tasks.sleep(1us) is :woke }
+
 // Lets the relay read the first lines that have reached it. Their connections may still be in the
 // system's queue, and the listener only takes a few from there before it lets other tasks run.
 pub fn catch_up() {
   last_queued = connection_count() + max_queued
   while connection_count() <= last_queued {
     before = connection_count()
-    if tasks.sleep(0s) is not :woke or connection_count() == before { return }
+    if not let_others_read() or connection_count() == before { return }
   }
 }
 
