@@ -16,8 +16,8 @@ pub data Waiter { caller: Caller, joined: Int, looked: Int? = none, presence: Pr
 pub type Standing =
   | asked(turn: Int)  // It's first, and has to look at its connection.
   | ready             // It's first, and can have the run.
-  | replaced          // It's first, but has finished, and there's a newcomer.
-  | dropped           // It's first, but has gone.
+  | replaced          // It has finished, and there's a newcomer.
+  | dropped           // It has gone.
   | queued            // It's behind one that may have closed.
   | blocked           // It's behind one that's still there.
 
@@ -50,6 +50,13 @@ pub fn standing(line: [Waiter], at: Size, others: [Waiter], turn: Int) -> Standi
   // Nobody is refused for the sake of a caller that's known to have closed.
   claim if result is :blocked { at > 0 and line[0].presence is :open }
 
+  // One that has closed gives way wherever it is, so that those can't pile up in the line.
+  claim if line[at].presence is not :open and at < line.size - 1 { result is :replaced | :dropped }
+
+  has_newcomer = at < line.size - 1
+  if has_newcomer and line[at].presence is :finished { return :replaced }
+  if has_newcomer and line[at].presence is :gone { return :dropped }
+
   first = line[0]
   if at > 0 {
     is_there =
@@ -57,13 +64,9 @@ pub fn standing(line: [Waiter], at: Size, others: [Waiter], turn: Int) -> Standi
     return if is_there { :blocked } else { :queued }
   }
 
-  has_newcomer = line.size > 1
   is_awaited = others.first() is some(other) and first.dialed_after(other)
-  match first.presence {
-    :finished if has_newcomer => :replaced
-    :gone if has_newcomer or not is_awaited => :dropped
-    else => if first.looked == turn { :ready } else { :asked(turn) }
-  }
+  if first.presence is :gone and not is_awaited { return :dropped }
+  if first.looked == turn { :ready } else { :asked(turn) }
 }
 
 pub fn is_ready(line: [Waiter], others: [Waiter], turn: Int) -> Bool {

@@ -87,6 +87,7 @@ def listener_that_dials_second_gets_run(side, other_side):
 def departed_callers():
     for sides in SIDES:
         listener_that_dials_second_gets_run(*sides)
+        run_goes_to_live_caller(*sides, [b"old\n"] * 100, [])
 
         # These have connected before the freeze, in this order. "first" has dialed in as well.
         for early in [], ["first"], [0], ["other", "first"], ["other", 0]:
