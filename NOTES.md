@@ -42,6 +42,8 @@ What this page says of a hunt goes for a sweep too, apart from how a hunt draws 
   already waiting.
 - A caller that closes without having sent anything gives up its place, unless the other side was
   already waiting. So a client that only listens should wait for `go` before it half-closes.
+- Before it announces a run, the relay takes the connections that are queued for it, up to 4096. So
+  a report doesn't overtake a retry that was sent before it.
 - Bytes that are sent before `go` are kept, and begin the stream if their sender gets the run.
 - A waiting caller that sent bytes and closed gives way to any newcomer, even one that then hangs up.
 - What a sender sends after its direction was closed is read and dropped. That delays others no

@@ -27,19 +27,21 @@ fn Waiter.dialed_after(self, other: Waiter) -> Bool {
   @joined > other.joined and @caller.id > other.caller.id
 }
 
+// A run never goes to a caller on the strength of an old look, or to one that has closed while a
+// newcomer waits. One that has gone only gets it if the other side was there first.
+pub spec fn is_fit(line: [Waiter], others: [Waiter], turn: Int) -> Bool {
+  not line.is_empty() and line[0].looked == turn and match line[0].presence {
+    :open => true
+    :finished => line.size == 1
+    :gone => line.size == 1 and not others.is_empty() and others[0].joined < line[0].joined
+  }
+}
+
 // `others` is the other side's line.
 pub fn standing(line: [Waiter], at: Size, others: [Waiter], turn: Int) -> Standing {
   require at < line.size
 
-  // A run never goes to a caller on the strength of an old look, or to one that has closed while a
-  // newcomer waits. One that has gone only gets it if the other side was there first.
-  claim if result is :ready {
-    at == 0 and line[0].looked == turn and match line[0].presence {
-      :open => true
-      :finished => line.size == 1
-      :gone => line.size == 1 and not others.is_empty() and others[0].joined < line[0].joined
-    }
-  }
+  claim if result is :ready { at == 0 and is_fit(line, others, turn) }
 
   // A caller that's still open keeps its place, and so does a finished one with no newcomer.
   claim if at == 0

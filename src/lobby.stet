@@ -5,7 +5,7 @@
 import codec
 import shared_state { SharedState, Table, Tx, Visitor }
 import tasks
-import ./line { Caller, Presence, Standing, Waiter }
+import ./line { Caller, Presence, Standing, Waiter, is_fit }
 import ./plan { Cut, Plan, Side }
 import ./pump { MadeCut }
 import ./survey { Aim, Found, Survey }
@@ -94,6 +94,10 @@ fn Run.needs(self, side: Side) -> Bool {
 }
 
 fn Hunt.is_paired(self) -> Bool {
+  claim if result {
+    is_fit(@clients, @servers, @turn) and is_fit(@servers, @clients, @turn)
+  }
+
   line.is_ready(@clients, @servers, @turn) and line.is_ready(@servers, @clients, @turn)
 }
 
@@ -195,7 +199,7 @@ fn Hunt.finish_sending(edit self, id: Int, results: Results) {
 }
 
 fn Hunt.leave(edit self, id: Int) {
-  claim spares_others(old self, self, id)
+  claim spares_others(old self, self, id) and @turn > old @turn
 
   // It gives up its own place, and nobody else's.
   claim @clients == (old @clients).filter(waiter => waiter.caller.id != id)
