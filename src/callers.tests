@@ -3,7 +3,7 @@ import net
 import tasks
 import server/scenarios { wait }
 import ./plan { Side }
-import ./harness { Heard, dial, listen_to, open_hunt, put, read_line, start_run, with_relay }
+import ./harness { Heard, dial, expect_go, listen_to, open_hunt, put, read_line, start_run, with_relay }
 
 test "a server that greeted and closed gives way to a new one, and one that stayed doesn't"
     with scenarios {
@@ -46,7 +46,7 @@ test "a client's retry is refused, and doesn't become the next run" with scenari
       ("OK\r\n", "pass", "reliable server:1:close"),
     ] {
       (server, client) = (dial("server {key}"), dial("client {key}"))
-      expect read_line(client) == "go" and read_line(server) == "go"
+      expect_go(client, server)
       put(client, "GET 1234\r\n")
       expect listen_to(server).text == "GET 1234\r\n"
       put(server, "OK\r\n")
@@ -75,7 +75,7 @@ test "a stray client never gets a later run, and one that waits for its line doe
     var strays = List<net.Conn>()
     if timing is :before_start { strays.push(dial_and_act(:client, key, habit, "stray")) }
     server = dial("server {key}")
-    expect read_line(client) == "go" and read_line(server) == "go"
+    expect_go(client, server)
     next_server = dial("server {key}")
     if timing is :while_carrying { strays.push(dial_and_act(:client, key, habit, "stray")) }
 
@@ -111,7 +111,7 @@ test "a server may dial ahead during a run" with scenarios {
     put(run.control, "pass\n")
     expect read_line(run.control).starts_with("run ")
     client = dial("client {run.key}")
-    expect read_line(client) == "go" and read_line(server) == "go"
+    expect_go(client, server)
   })
 }
 

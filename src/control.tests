@@ -2,54 +2,19 @@
 import net
 import tasks
 import server/scenarios { wait }
-import ./harness { Heard, Word, dial, listen_to, put, read_line, start_run, with_relay }
+import ./harness { Heard, Report, Run, Transcript, Word, dial, fail_if, listen_to, play_ends, put, read_line, start_run, with_relay }
 import ./survey { Survey }
 
-data Report { recipe: Text, word: Word }
-
-// `closing_lines` are the finding and all that follows it.
-data Transcript { reports: List<Report>, closing_lines: List<Text> }
-
-fn exchange(key: Str, request: Str, response: Str) {
-  client = dial("client {key}")
-  server = dial("server {key}")
-  expect read_line(client) == "go" and read_line(server) == "go"
-  put(client, request)
-  put(server, response)
-  Net.shutdown(client)
-  Net.shutdown(server)
-  expect request.starts_with(listen_to(server).text)
-  expect response.starts_with(listen_to(client).text)
-}
-
-// `report` is given each run's number, from 0, and its recipe.
-fn play_with_skips(
-  command: Str,
-  request: Str,
-  response: Str,
-  report: fn(Int, Str) -> Word,
-) -> Transcript {
-  control = dial(command)
-  key: Text = read_line(control).trim_prefix("key ")
-  var reports = List<Report>()
-  loop {
-    line = read_line(control)
-    recipe = line.strip_prefix("run ") else return Transcript {
-      reports,
-      closing_lines: "{line}\n{listen_to(control).text}".lines().map(part => "{part}"),
-    }
-
-    exchange(key, request, response)
-    word = report(reports.size, recipe)
-    reports.push(Report { recipe, word })
-    put(control, "{word.name}\n")
-  }
-}
-
-fn play(command: Str, request: Str, response: Str, is_failure: fn(Int, Str) -> Bool) -> Transcript {
-  play_with_skips(command, request, response, (run, recipe) => {
-    if is_failure(run, recipe) { :fail } else { :pass }
-  })
+// Both ends send at once, read to the end, and hang up.
+fn trade(run: Run, request: Str, response: Str) {
+  put(run.client, request)
+  put(run.server, response)
+  Net.shutdown(run.client)
+  Net.shutdown(run.server)
+  expect request.starts_with(listen_to(run.server).text)
+  expect response.starts_with(listen_to(run.client).text)
+  Net.close(run.client)
+  Net.close(run.server)
 }
 
 // Follows README.md's table of findings, and uses none of the relay's code.
@@ -101,9 +66,13 @@ test "whatever the client reports, the finding is true of it" with scenarios {
   with_relay(() => {
     // Each bit says whether a run with cuts fails, and they start again after five runs.
     for pattern in 0..32 {
-      transcript = play(command, "12\n", "ok", (run, recipe) => {
-        if recipe != "uncut" { return ((pattern >> (run % 5)) & 1) == 1 }
-        health is :dead or (health is :dies_after_first_run and run > 0)
+      transcript = play_ends(command, run => {
+        trade(run, "12\n", "ok")
+        if run.recipe != "uncut" {
+          return fail_if(((pattern >> ((run.number - 1) % 5)) & 1) == 1)
+        }
+
+        fail_if(health is :dead or (health is :dies_after_first_run and run.number > 1))
       })
 
       audit(transcript, 3)
@@ -134,9 +103,10 @@ test "whichever runs are skipped, the finding is true of the rest" (
   })
 
   with_relay(() => {
-    transcript = play_with_skips(command, "GET 12\n", "ok", (run, recipe) => {
-      word = words[run % words.size]
-      if word is :fail and recipe == "uncut" and is_uncut_sound { :pass } else { word }
+    transcript = play_ends(command, run => {
+      trade(run, "GET 12\n", "ok")
+      word = words[(run.number - 1) % words.size]
+      if word is :fail and run.recipe == "uncut" and is_uncut_sound { :pass } else { word }
     })
 
     audit(transcript, 2)
@@ -146,8 +116,11 @@ test "whichever runs are skipped, the finding is true of the rest" (
 test "a hunt repeats a recipe as often as it was asked to" with scenarios {
   (option, repeats) = each(("repeats=2", 2), ("", 5), ("repeats=100", 100))
   with_relay(() => {
-    transcript =
-      play("hunt split=off stall=off {option}", "hi", "", (_, recipe) => recipe != "uncut")
+    transcript = play_ends("hunt split=off stall=off {option}", run => {
+      trade(run, "hi", "")
+      fail_if(run.recipe != "uncut")
+    })
+
     expect transcript.closing_lines[0].starts_with("reliable ")
     audit(transcript, repeats)
 
@@ -164,16 +137,23 @@ test "a hunt's seed chooses its sample of places, and its plans" with scenarios 
   server.observe("ok")
   plans = planner.make_plans(Menu { tries: 6, seed }, client.found().spots + server.found().spots)
   with_relay(() => {
-    transcript = play("hunt tries=6 seed={seed}", request, "ok", (_, _) => false)
-    expect transcript.reports[1..].map(report => report.recipe)
-      == plans.map(tried => tried.recipe())
+    transcript = play_ends("hunt tries=6 seed={seed}", run => {
+      trade(run, request, "ok")
+      :pass
+    })
+
+    expect transcript.recipes()[1..] == plans.map(tried => tried.recipe())
   })
 }
 
 test "a note describes its own sender's place" with scenarios {
   (cut, place) = each(("client:1:20ms", "inside a number"), ("server:1:20ms", "at a line ending"))
   with_relay(() => {
-    transcript = play("hunt", "12", "a\n", (_, recipe) => recipe.contains(cut))
+    transcript = play_ends("hunt", run => {
+      trade(run, "12", "a\n")
+      fail_if(run.recipe.contains(cut))
+    })
+
     expect transcript.closing_lines == ["reliable {cut}", "note {cut} is {place}"]
   })
 }

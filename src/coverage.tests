@@ -2,144 +2,104 @@
 import net
 import tasks
 import server/scenarios { wait }
-import ./harness { Word, dial, listen_to, put, read_line, send_all, start_run, with_relay }
+import ./harness { Transcript, Word, dial, fail_if, join_run, listen_to, play, play_ends, put, read_line, send_all, start_run, usual_request, with_relay }
 
-// A run that has started. The first, which is uncut, has the number 0.
-data Turn { number: Int, recipe: Text, client: net.Conn, server: net.Conn }
-
-// `runs` are those after the first.
-data Transcript { runs: List<Text> = [], closing_lines: List<Text> }
-
-// `report` plays both ends of each run. Their sockets stay open until the relay's next line.
-fn play_with_skips(command: Str, report: fn(Turn) -> Word) -> Transcript {
-  control = dial(command)
-  key: Text = read_line(control).trim_prefix("key ")
-  var line = read_line(control), runs = List<Text>()
-  while line.strip_prefix("run ") is some(recipe) {
-    turn = Turn {
-      number: runs.size,
-      recipe,
-      client: dial("client {key}"),
-      server: dial("server {key}"),
-    }
-
-    runs.push(recipe)
-    expect read_line(turn.client) == "go" and read_line(turn.server) == "go"
-    put(control, "{report(turn).name}\n")
-    line = read_line(control)
-  }
-
-  rest = listen_to(control)
-  expect runs[0] == "uncut" and rest.end is :closed
-  Transcript { runs: runs[1..], closing_lines: [line] + rest.text.lines().map(part => "{part}") }
-}
-
-fn play(command: Str, passes: fn(Turn) -> Bool) -> Transcript {
-  play_with_skips(command, turn => if passes(turn) { :pass } else { :fail })
-}
-
-// The server answers the client's line, and the client reads to the end of that.
-fn Turn.ask(self, request: Str = "GET 1234\r\n") -> Bool {
-  _ = send_all(@client, @server, request)
-  _ = send_all(@server, @client, "OK\r\n")
-  true
+// Every run passes. The client sends `first` in the first, and `later` in the others.
+fn play_requests(command: Str, first: Str, later: Str) -> Transcript {
+  play_ends(command, run => {
+    run.exchange(if run.number == 1 { first } else { later })
+    :pass
+  })
 }
 
 test "a sweep deals out every place of both sides" with scenarios {
   with_relay(() => {
-    expect play("sweep batch=4", turn => turn.ask()) == Transcript {
-      runs: [
-        "client:1:20ms client:4:20ms client:7:20ms server:1:20ms",
-        "client:2:20ms client:5:20ms client:8:20ms server:2:20ms",
-        "client:3:20ms client:6:20ms client:9:20ms server:3:20ms",
-      ],
-      closing_lines: ["clean", "covered client 9/9", "covered server 3/3"],
-    }
+    transcript = play("sweep batch=4", _ => :pass)
+    expect transcript.recipes() == [
+      "uncut",
+      "client:1:20ms client:4:20ms client:7:20ms server:1:20ms",
+      "client:2:20ms client:5:20ms client:8:20ms server:2:20ms",
+      "client:3:20ms client:6:20ms client:9:20ms server:3:20ms",
+    ]
+    expect transcript.closing_lines == ["clean", "covered client 9/9", "covered server 3/3"]
   })
 }
 
 test "a sweep can keep to the awkward places" with scenarios {
   with_relay(() => {
-    expect play("sweep places=awkward server=off batch=1 cut=5ms", turn => turn.ask())
-      == Transcript {
-        runs: [5, 6, 7, 8, 9].map(offset => "client:{offset}:5ms"),
-        closing_lines: ["clean", "covered client 5/5"],
-      }
+    transcript = play("sweep places=awkward server=off batch=1 cut=5ms", _ => :pass)
+    expect transcript.recipes() == ["uncut"] + [5, 6, 7, 8, 9].map(offset => "client:{offset}:5ms")
+    expect transcript.closing_lines == ["clean", "covered client 5/5"]
   })
 }
 
 test "a sweep stops at a reliable recipe, and says what it missed" with scenarios {
   with_relay(() => {
-    transcript =
-      play("sweep server=off batch=1", turn => turn.ask() and not turn.recipe.contains("client:6:"))
-    expect transcript == Transcript {
-      runs: [1, 2, 3, 4, 5, 6, 6, 6, 6, 6, 6].map(offset => "client:{offset}:20ms") + ["uncut"],
-      closing_lines: [
-        "reliable client:6:20ms",
-        "note client:6:20ms is inside a number",
-        "covered client 5/9 missed 6 7 8 9",
-      ],
-    }
+    transcript = play("sweep server=off batch=1", run => fail_if(run.recipe.contains("client:6:")))
+    expect transcript.recipes()
+      == ["uncut"]
+        + [1, 2, 3, 4, 5, 6, 6, 6, 6, 6, 6].map(offset => "client:{offset}:20ms")
+        + ["uncut"]
+    expect transcript.closing_lines == [
+      "reliable client:6:20ms",
+      "note client:6:20ms is inside a number",
+      "covered client 5/9 missed 6 7 8 9",
+    ]
   })
 }
 
 test "a sweep makes one close in each run" with scenarios {
   with_relay(() => {
     var answers = List<Text>()
-    transcript = play("sweep client=off server=2-50 cut=close", turn => {
-      _ = send_all(turn.client, turn.server, "GET 1234\r\n")
-      answers.push(send_all(turn.server, turn.client, "OK\r\n").text)
-      true
+    transcript = play_ends("sweep client=off server=2-50 cut=close", run => {
+      _ = send_all(run.client, run.server, "GET 1234\r\n")
+      answers.push(send_all(run.server, run.client, "OK\r\n").text)
+      :pass
     })
 
     expect answers == ["OK\r\n", "OK", "OK\r"]
-    expect transcript == Transcript {
-      runs: ["server:2:close", "server:3:close"],
-      closing_lines: ["clean", "covered server 2/2"],
-    }
+    expect transcript.recipes() == ["uncut", "server:2:close", "server:3:close"]
+    expect transcript.closing_lines == ["clean", "covered server 2/2"]
   })
 }
 
 test "a stream that has become shorter leaves places uncovered" with scenarios {
   with_relay(() => {
-    transcript = play("sweep server=off", turn => if turn.number == 0 {
-      turn.ask()
-    } else {
-      turn.ask("GET 1\r\n")
-    })
-
-    expect transcript == Transcript {
-      runs: [List.filled_by(9, at => "client:{at + 1}:20ms").join(" ")],
-      closing_lines: ["partial", "covered client 6/9 missed 7 8 9"],
-    }
+    transcript = play_requests("sweep server=off", usual_request, "GET 1\r\n")
+    expect transcript.recipes()
+      == ["uncut", List.filled_by(9, at => "client:{at + 1}:20ms").join(" ")]
+    expect transcript.closing_lines == ["partial", "covered client 6/9 missed 7 8 9"]
   })
 }
 
 test "a pause that ends after the report doesn't cover its place" with scenarios {
   with_relay(() => {
-    transcript = play("sweep client=off server=3-3 cut=300ms", turn => {
-      if turn.number == 0 { return turn.ask() }
-      _ = send_all(turn.client, turn.server, "GET 1234\r\n")
-      put(turn.server, "OK\r\n")
-      listen_to(turn.client, 10ms).text == "OK\r"
+    transcript = play_ends("sweep client=off server=3-3 cut=300ms", run => {
+      if run.number == 1 {
+        run.exchange()
+        return :pass
+      }
+
+      _ = send_all(run.client, run.server, "GET 1234\r\n")
+      put(run.server, "OK\r\n")
+      fail_if(listen_to(run.client, 10ms).text != "OK\r")
     })
 
-    expect transcript == Transcript {
-      runs: ["server:3:300ms"],
-      closing_lines: ["partial", "covered server 0/1 missed 3"],
-    }
+    expect transcript.recipes() == ["uncut", "server:3:300ms"]
+    expect transcript.closing_lines == ["partial", "covered server 0/1 missed 3"]
   })
 }
 
 test "a long stream has too many places, but a short range of it works" with scenarios {
   request = "x".repeat(999_998) + "\r\n"
   with_relay(() => {
-    expect play("sweep server=off", turn => turn.ask(request))
-      == Transcript { closing_lines: ["error too many places 999999"] }
-    expect play("sweep server=off client=999990-2000000", turn => turn.ask(request)) == Transcript {
-      runs: [List.filled_by(10, at => "client:{999_990 + at}:20ms").join(" ")],
-      closing_lines: ["clean", "covered client 10/10"],
-    }
+    whole = play_requests("sweep server=off", request, request)
+    expect whole.recipes() == ["uncut"] and whole.closing_lines == ["error too many places 999999"]
+
+    transcript = play_requests("sweep server=off client=999990-2000000", request, request)
+    expect transcript.recipes()
+      == ["uncut", List.filled_by(10, at => "client:{999_990 + at}:20ms").join(" ")]
+    expect transcript.closing_lines == ["clean", "covered client 10/10"]
   })
 }
 
@@ -154,10 +114,12 @@ test "a bad sweep gets an error and no key" with scenarios {
 
 test "a sweep ends after its first run if that fails, or has no places" with scenarios {
   with_relay(() => {
-    expect play("sweep client=10-20 server=off", turn => turn.ask())
-      == Transcript { closing_lines: ["error no places"] }
+    empty = play("sweep client=10-20 server=off", _ => :pass)
+    expect empty.recipes() == ["uncut"] and empty.closing_lines == ["error no places"]
     for command in ["sweep", "sweep client=10-20 server=off"] {
-      expect play(command, turn => not turn.ask()) == Transcript { closing_lines: ["broken uncut"] }
+      transcript = play(command, _ => :fail)
+      expect transcript.recipes() == ["uncut"]
+      expect transcript.closing_lines == ["broken uncut"]
     }
   })
 }
@@ -175,9 +137,9 @@ test "the limit of 100,000 places is on both sides together" with scenarios {
 
 test "every cut of a recipe gets its note, however late in the stream" with scenarios {
   with_relay(() => {
-    transcript = play("sweep client=4990-5010 server=1-1", turn => {
-      turn.ask("7".repeat(5001))
-        and not (turn.recipe.contains("client:4999:") and turn.recipe.contains("server:1:"))
+    transcript = play_ends("sweep client=4990-5010 server=1-1", run => {
+      run.exchange("7".repeat(5001))
+      fail_if(run.recipe.contains("client:4999:") and run.recipe.contains("server:1:"))
     })
 
     expect transcript.closing_lines[..3] == [
@@ -191,14 +153,14 @@ test "every cut of a recipe gets its note, however late in the stream" with scen
 test "a sweep stops at its third flaky recipe, or at a broken server" with scenarios {
   with_relay(() => {
     // Each plan fails once, and then passes five times before the uncut run.
-    flaky = play("sweep batch=1", turn => turn.ask() and turn.number % 7 != 1)
+    flaky = play("sweep batch=1", run => fail_if(run.number % 7 == 2))
     expect flaky.closing_lines == [
       "flaky 1/6 client:1:20ms",
       "covered client 3/9 missed 4 5 6 7 8",
       "covered server 0/3 missed 1 2 3",
     ]
 
-    broken = play("sweep batch=1 client=off", turn => turn.ask() and turn.number < 2)
+    broken = play("sweep batch=1 client=off", run => fail_if(run.number > 2))
     expect broken.closing_lines == ["broken server:2:20ms", "covered server 1/3 missed 2 3"]
   })
 }
@@ -211,11 +173,11 @@ test "a cut isn't made by a byte that's sent after the report" with scenarios {
     put(run.control, "pass\n")
     expect read_line(run.control) == "run client:2:{cut}"
 
-    (client, _server) = (dial("client {run.key}"), dial("server {run.key}"))
+    (client, _server) = join_run(run.key)
     put(client, if cut == "close" { "a" } else { "ab" })
     wait(1s)
     put(run.control, "pass\n")
-    wait(1ms)
+    wait(10ms)  // The network may delay the report by a few milliseconds.
     put(client, "c")
     expect listen_to(run.control).text == "partial\ncovered client 0/1 missed 2\n"
   })
@@ -223,12 +185,16 @@ test "a cut isn't made by a byte that's sent after the report" with scenarios {
 
 test "a cut that was made still counts if its sender then resets" with scenarios {
   with_relay(() => {
-    transcript = play("sweep server=off", turn => {
-      if turn.number == 0 { return turn.ask("abcd") }
-      put(turn.client, "ab")
+    transcript = play_ends("sweep server=off", run => {
+      if run.number == 1 {
+        run.exchange("abcd")
+        return :pass
+      }
+
+      put(run.client, "ab")
       wait(1s)
-      net.reset(turn.client)
-      true
+      net.reset(run.client)
+      :pass
     })
 
     expect transcript.closing_lines == ["partial", "covered client 1/3 missed 2 3"]
@@ -238,10 +204,7 @@ test "a cut that was made still counts if its sender then resets" with scenarios
 test "sweeps that run at once each cover only their own places" with scenarios {
   with_relay(() => {
     lines = tasks.map(["abcd", "ab", "", "abc"], later => {
-      play(
-        "sweep server=off batch=2",
-        turn => turn.ask(if turn.number == 0 { "abcd" } else { later }),
-      ).closing_lines
+      play_requests("sweep server=off batch=2", "abcd", later).closing_lines
     })
 
     expect lines == [
@@ -278,13 +241,13 @@ test "whatever the runs do, a place is covered just if one that passed made its 
   with_relay(() => {
     var passed = List<(Text, Habit)>(), has_failed = false, skips = 0
     command = "sweep repeats=2 batch={batch + 1} cut={if closes { "close" } else { "100ms" }}"
-    transcript = play_with_skips(command, turn => {
-      habit = if turn.number == 0 { first } else { habits[turn.number % habits.size] }
-      put(turn.client, "x".repeat(habit.client))
-      put(turn.server, "x".repeat(habit.server))
+    transcript = play_ends(command, run => {
+      habit = if run.number == 1 { first } else { habits[(run.number - 1) % habits.size] }
+      put(run.client, "x".repeat(habit.client))
+      put(run.server, "x".repeat(habit.server))
       _ = tasks.sleep(100ms * habit.report_after + 50ms)
       match habit.report {
-        :pass => passed.push((turn.recipe, habit))
+        :pass => passed.push((run.recipe, habit))
         :fail => has_failed = true
         :skip => skips += 1
       }

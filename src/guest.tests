@@ -1,7 +1,7 @@
 // Scenes about how a run's streams end.
 import server/scenarios { kill, send_sigterm, wait }
 import ./plan { Side }
-import ./harness { Heard, Run, dial, listen_to, open_hunt, put, read_line, start_run, with_relay }
+import ./harness { Heard, Run, dial, join_run, listen_to, open_hunt, put, read_line, start_run, with_relay }
 
 type Stop = report | bad_report | hang_up | shutdown | crash
 
@@ -136,8 +136,7 @@ fn with_each_wait(scene: fn(Str)) {
   (side, is_in_run) = each((Side.client, false), (Side.server, false), (Side.server, true))
   with_relay(() => {
     (_control, key) = open_hunt("hunt")
-    ends = if is_in_run { [dial("client {key}"), dial("server {key}")] } else { List<net.Conn>() }
-    for end in ends { expect read_line(end) == "go" }
+    _ends: (net.Conn, net.Conn)? = if is_in_run { join_run(key) } else { none }
     scene("{side.name} {key}")
   })
 }

@@ -2,47 +2,7 @@
 import net
 import tasks
 import server/scenarios
-import ./harness { Heard, dial, listen_to, put, read_line, send_all, start_run, with_relay }
-
-// `runs` has the recipe of every run.
-data Transcript { runs: List<Text>, closing_lines: List<Text> }
-
-const usual_request = "GET 1234\r\n"
-
-// Dials in to a run that has been announced, and returns the client's and the server's sockets.
-fn join_run(key: Str) -> (net.Conn, net.Conn) {
-  (client, server) = (dial("client {key}"), dial("server {key}"))
-  expect read_line(client) == "go" and read_line(server) == "go"
-  (client, server)
-}
-
-// `report` is given each run's number, from 1, and its recipe. The client sends `first_request` in
-// the first run, and the usual one after that.
-fn play(
-  command: Str,
-  report: fn(Int, Str) -> Text,
-  first_request: Str = usual_request,
-) -> Transcript {
-  control = dial(command)
-  key: Text = read_line(control).trim_prefix("key ")
-  var line = read_line(control), runs = List<Text>()
-  while line.strip_prefix("run ") is some(recipe) {
-    runs.push(recipe)
-    (client, server) = join_run(key)
-    _ = send_all(client, server, if runs.size == 1 { first_request } else { usual_request })
-    _ = send_all(server, client, "OK\r\n")
-    put(control, "{report(runs.size, recipe)}\n")
-    line = read_line(control)
-  }
-
-  rest = listen_to(control)
-  expect rest.end is :closed
-  Transcript { runs, closing_lines: [line] + rest.text.lines().map(part => "{part}") }
-}
-
-fn fail_if(is_bug: Bool) -> Text {
-  if is_bug { "fail" } else { "pass" }
-}
+import ./harness { Heard, Transcript, Word, dial, fail_if, join_run, listen_to, open_hunt, play, play_ends, put, read_line, send_all, send_command, skip_if, start_run, usual_request, with_relay }
 
 // A recipe of short pauses in the client's stream.
 fn splits(offsets: [Int]) -> Text { offsets.map(offset => "client:{offset}:20ms").join(" ") }
@@ -51,28 +11,28 @@ fn splits(offsets: [Int]) -> Text { offsets.map(offset => "client:{offset}:20ms"
 test "a hunt without skips makes the runs that it always has" with scenarios {
   with_relay(() => {
     command = "hunt tries=4 stall=off repeats=2 seed=2"
-    expect play(command, (_, recipe) => fail_if(recipe.contains("close"))) == Transcript {
-      runs: [
-        "uncut",
-        "client:8:20ms server:2:20ms",
-        "client:6:20ms client:7:20ms client:9:20ms server:3:20ms",
-        "server:0:close",
-        "server:0:close",
-        "server:0:close",
-        "uncut",
-      ],
-      closing_lines: ["reliable server:0:close", "note server:0:close is at an end of the stream"],
-    }
+    transcript = play(command, run => fail_if(run.recipe.contains("close")))
+    expect transcript.recipes() == [
+      "uncut",
+      "client:8:20ms server:2:20ms",
+      "client:6:20ms client:7:20ms client:9:20ms server:3:20ms",
+      "server:0:close",
+      "server:0:close",
+      "server:0:close",
+      "uncut",
+    ]
+    expect transcript.closing_lines
+      == ["reliable server:0:close", "note server:0:close is at an end of the stream"]
   })
 }
 
 test "a sweep without skips makes the runs that it always has" with scenarios {
   with_relay(() => {
     command = "sweep client=5-8 server=off batch=2 repeats=2"
-    transcript = play(command, (run, recipe) => fail_if(run == 2 or recipe.contains("client:6:")))
+    transcript = play(command, run => fail_if(run.number == 2 or run.recipe.contains("client:6:")))
     stray: List<Text> = [splits([5, 7]), splits([7]), splits([5]), splits([5, 7]), splits([5, 7])]
     steady: List<Text> = [splits([6, 8]), splits([8]), splits([6]), splits([6]), splits([6])]
-    expect transcript.runs == ["uncut"] + stray + ["uncut"] + steady + ["uncut"]
+    expect transcript.recipes() == ["uncut"] + stray + ["uncut"] + steady + ["uncut"]
     expect transcript.closing_lines == [
       "reliable client:6:20ms",
       "note client:6:20ms is inside a number",
@@ -83,19 +43,18 @@ test "a sweep without skips makes the runs that it always has" with scenarios {
 
 test "a replay without skips makes the runs that it always has" with scenarios {
   with_relay(() => {
-    expect play("replay repeats=3 client:6:20ms", (run, _) => fail_if(run == 2)) == Transcript {
-      runs: List.filled(3, splits([6])) + ["uncut"],
-      closing_lines: ["flaky 1/3 client:6:20ms"],
-    }
+    transcript = play("replay repeats=3 client:6:20ms", run => fail_if(run.number == 2))
+    expect transcript.recipes() == List.filled(3, splits([6])) + ["uncut"]
+    expect transcript.closing_lines == ["flaky 1/3 client:6:20ms"]
   })
 }
+
+const not_a_report = Heard { text: "error expected pass, fail or skip\n", end: :closed }
 
 test "a skip is an error at the same times as any other report" with scenarios {
   command = each("hunt", "sweep", "replay client:1:20ms")
   with_relay(() => {
-    control = dial(command)
-    key: Text = read_line(control).trim_prefix("key ")
-    expect read_line(control).starts_with("run ")
+    (control, key) = open_hunt(command)
     _client = dial("client {key}")
     put(control, "skip\n")
     expect listen_to(control).text == "error the client and the server haven't both dialed in\n"
@@ -104,7 +63,10 @@ test "a skip is an error at the same times as any other report" with scenarios {
     put(run.control, "skip\nskip\n")
     expect listen_to(run.control).text == "error a report came before its run\n"
 
-    expect play(command, (_, _) => "skipped").closing_lines == ["error expected pass, fail or skip"]
+    misspelled = start_run(command)
+    misspelled.exchange()
+    put(misspelled.control, "skipped\n")
+    expect listen_to(misspelled.control) == not_a_report
   })
 }
 
@@ -122,8 +84,9 @@ test "a client that skips every run gets an error after ten" with scenarios {
   (command, recipe) =
     each(("hunt", "uncut"), ("sweep", "uncut"), ("replay client:1:20ms", "client:1:20ms"))
   with_relay(() => {
-    expect play(command, (_, _) => "skip")
-      == Transcript { runs: List.filled(10, "{recipe}"), closing_lines: ["error too many skips"] }
+    transcript = play(command, _ => :skip)
+    expect transcript.recipes() == List.filled(10, "{recipe}")
+    expect transcript.closing_lines == ["error too many skips"]
   })
 }
 
@@ -132,19 +95,18 @@ test "the tenth skip in a row ends a sweep with no finding, whatever its runs we
   // The skips start among the plans, in narrowing, or in the repeats.
   (batch, first_skip) = each((1, 2), (4, 4), (4, 7))
   with_relay(() => {
-    transcript = play("sweep batch={batch}", (run, recipe) => {
-      if run >= first_skip { "skip" } else { fail_if(recipe.contains("client:5:")) }
+    transcript = play("sweep batch={batch}", run => {
+      if run.number >= first_skip { :skip } else { fail_if(run.recipe.contains("client:5:")) }
     })
 
-    expect transcript.runs.size == first_skip + 9
+    expect transcript.recipes().size == first_skip + 9
     expect transcript.closing_lines == ["error too many skips"]
   })
 }
 
 // Skips the first nine runs of a hunt. Returns its control connection and its key, at the tenth.
 fn skip_nine_runs() -> (net.Conn, Text) {
-  control = dial("hunt")
-  key: Text = read_line(control).trim_prefix("key ")
+  (control, key) = send_command("hunt")
   for _ in 0..9 {
     expect read_line(control) == "run uncut"
     _ = join_run(key)
@@ -174,27 +136,26 @@ test "the tenth skip leaves time for its run's last bytes" with scenarios {
   })
 }
 
-fn skip_if(is_spoiled: Bool) -> Text {
-  if is_spoiled { "skip" } else { "pass" }
-}
-
 test "a skipped plan changes none of a hunt's runs" with scenarios {
   command = "hunt tries=6 stall=off close=off"
   with_relay(() => {
-    plain = play(command, (_, _) => "pass")
-    expect plain.runs.size == 7 and plain.closing_lines == ["clean"]
-    expect play(command, (run, _) => skip_if(run == 3))
-      == Transcript { runs: plain.runs, closing_lines: ["clean", "skipped 1"] }
+    plain = play(command, _ => :pass)
+    expect plain.recipes().size == 7 and plain.closing_lines == ["clean"]
+    transcript = play(command, run => skip_if(run.number == 3))
+    expect transcript.recipes() == plain.recipes()
+    expect transcript.closing_lines == ["clean", "skipped 1"]
   })
 }
 
 test "a hunt whose plans were all skipped is partial, and one pass makes it clean" with scenarios {
   passing = each(2..=10)
   with_relay(() => {
-    expect play("hunt tries=9", (run, _) => skip_if(run > 1)).closing_lines
+    expect play("hunt tries=9", run => skip_if(run.number > 1)).closing_lines
       == ["partial", "skipped 9"]
-    expect play("hunt tries=9", (run, _) => skip_if(run > 1 and run != passing)).closing_lines
-      == ["clean", "skipped 8"]
+    expect play(
+      "hunt tries=9",
+      run => skip_if(run.number > 1 and run.number != passing),
+    ).closing_lines == ["clean", "skipped 8"]
   })
 }
 
@@ -209,10 +170,10 @@ test "a hunt with nowhere to cut is clean" with scenarios {
 }
 
 test "a hunt finds its bug past a skipped plan, or a skip while narrowing" with scenarios {
-  first_reports = each("pass skip", "pass fail skip").words().list()
+  first_reports = each<List<Word>>([:pass, :skip], [:pass, :fail, :skip])
   with_relay(() => {
-    transcript = play("hunt stall=off close=off", (run, recipe) => {
-      first_reports.get(run - 1) else fail_if(recipe.contains("client:6:"))
+    transcript = play("hunt stall=off close=off", run => {
+      first_reports.get(run.number - 1) else fail_if(run.recipe.contains("client:6:"))
     })
 
     expect transcript.closing_lines
@@ -220,39 +181,45 @@ test "a hunt finds its bug past a skipped plan, or a skip while narrowing" with 
   })
 }
 
+// The first run has a request of its own, and is skipped. The others pass.
+fn play_after_skip(command: Str, first_request: Str) -> Transcript {
+  play_ends(command, run => {
+    run.exchange(if run.number == 1 { first_request } else { usual_request })
+    skip_if(run.number == 1)
+  })
+}
+
 test "a sweep's places come from the uncut run that passes" with scenarios {
   with_relay(() => {
-    expect play("sweep server=off batch=1", (run, _) => skip_if(run == 1), "GET 1\r\n")
-      == Transcript {
-        runs: ["uncut", "uncut"] + List.filled_by(9, at => splits([at + 1])),
-        closing_lines: ["clean", "covered client 9/9", "skipped 1"],
-      }
+    transcript = play_after_skip("sweep server=off batch=1", "GET 1\r\n")
+    expect transcript.recipes() == ["uncut", "uncut"] + List.filled_by(9, at => splits([at + 1]))
+    expect transcript.closing_lines == ["clean", "covered client 9/9", "skipped 1"]
   })
 }
 
 test "a hunt's places come from the uncut run that passes" with scenarios {
   first_request = each("", "7".repeat(2000))
   with_relay(() => {
-    plain = play("hunt tries=6", (_, _) => "pass")
-    expect play("hunt tries=6", (run, _) => skip_if(run == 1), first_request)
-      == Transcript { runs: ["uncut"] + plain.runs, closing_lines: ["clean", "skipped 1"] }
+    plain = play("hunt tries=6", _ => :pass)
+    transcript = play_after_skip("hunt tries=6", first_request)
+    expect transcript.recipes() == ["uncut"] + plain.recipes()
+    expect transcript.closing_lines == ["clean", "skipped 1"]
   })
 }
 
 test "a first run that's skipped twice and then fails is broken" with scenarios {
   command = each("hunt", "sweep")
   with_relay(() => {
-    expect play(command, (run, _) => if run < 3 { "skip" } else { "fail" }) == Transcript {
-      runs: ["uncut", "uncut", "uncut"],
-      closing_lines: ["broken uncut", "skipped 2"],
-    }
+    transcript = play(command, run => if run.number < 3 { :skip } else { :fail })
+    expect transcript.recipes() == ["uncut", "uncut", "uncut"]
+    expect transcript.closing_lines == ["broken uncut", "skipped 2"]
   })
 }
 
 test "a pass starts the count of skips in a row again" with scenarios {
   with_relay(() => {
     transcript =
-      play("hunt split=1ms stall=off close=off", (run, _) => skip_if(run is 2..=10 | 12..=20))
+      play("hunt split=1ms stall=off close=off", run => skip_if(run.number is 2..=10 | 12..=20))
     expect transcript.closing_lines == ["clean", "skipped 18"]
   })
 }
@@ -260,21 +227,19 @@ test "a pass starts the count of skips in a row again" with scenarios {
 test "a fail starts that count again too, and a replay makes each skipped run again"
     with scenarios {
   with_relay(() => {
-    transcript = play("replay repeats=2 client:6:20ms", (run, recipe) => {
-      if run % 10 == 0 { fail_if(recipe != "uncut") } else { "skip" }
+    transcript = play("replay repeats=2 client:6:20ms", run => {
+      if run.number % 10 == 0 { fail_if(run.recipe != "uncut") } else { :skip }
     })
 
-    expect transcript == Transcript {
-      runs: List.filled(20, splits([6])) + List.filled(10, "uncut"),
-      closing_lines: ["reliable client:6:20ms", "skipped 27"],
-    }
+    expect transcript.recipes() == List.filled(20, splits([6])) + List.filled(10, "uncut")
+    expect transcript.closing_lines == ["reliable client:6:20ms", "skipped 27"]
   })
 }
 
 test "a skipped run covers none of its places" with scenarios {
   with_relay(() => {
-    transcript = play("sweep batch=4", (run, _) => skip_if(run == 3))
-    expect transcript.runs.size == 4
+    transcript = play("sweep batch=4", run => skip_if(run.number == 3))
+    expect transcript.recipes().size == 4
     expect transcript.closing_lines
       == ["partial", "covered client 6/9 missed 2 5 8", "covered server 2/3 missed 2", "skipped 1"]
   })
@@ -282,17 +247,23 @@ test "a skipped run covers none of its places" with scenarios {
 
 test "an error isn't followed by a count of skips" with scenarios {
   with_relay(() => {
-    expect play("sweep client=10-20 server=off", (run, _) => skip_if(run == 1)).closing_lines
+    expect play("sweep client=10-20 server=off", run => skip_if(run.number == 1)).closing_lines
       == ["error no places"]
-    expect play("hunt", (run, _) => if run == 1 { "skip" } else { "maybe" }).closing_lines
-      == ["error expected pass, fail or skip"]
+
+    run = start_run("hunt")
+    run.exchange()
+    put(run.control, "skip\n")
+    expect read_line(run.control) == "run uncut"
+    _ends = join_run(run.key)
+    put(run.control, "maybe\n")
+    expect listen_to(run.control) == not_a_report
   })
 }
 
 test "hunts that run at once each count only their own skips" with scenarios {
   with_relay(() => {
     lines = tasks.map([9, 0, 10, 4], skips => {
-      play("hunt tries=3", (run, _) => skip_if(run <= skips)).closing_lines
+      play("hunt tries=3", run => skip_if(run.number <= skips)).closing_lines
     })
 
     expect lines

@@ -2,7 +2,7 @@
 import net
 import tasks
 import server/scenarios
-import ./harness { End, Heard, Run, listen_to, put, start_run, with_relay }
+import ./harness { End, Heard, listen_to, put, start_run, with_relay }
 import ./plan { Side }
 
 // Offsets and sizes are small, so that cuts often tie, or fall at an end of the stream.
