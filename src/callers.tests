@@ -3,7 +3,10 @@ import net
 import tasks
 import server/scenarios { wait }
 import ./plan { Side }
-import ./harness { Heard, dial, expect_go, listen_to, open_hunt, put, read_line, start_run, with_relay }
+import ./harness {
+  Heard, dial, error_reply, expect_go, listen_to, open_hunt, put, read_line, silence, start_run,
+  with_relay,
+}
 
 test "a server that greeted and closed gives way to a new one, and one that stayed doesn't"
     with scenarios {
@@ -35,8 +38,6 @@ test "a client that sent its line and half-closed keeps its place" with scenario
   })
 }
 
-const under_way = Heard { text: "error a run is under way\n", end: :closed }
-
 test "a client's retry is refused, and doesn't become the next run" with scenarios {
   with_relay(() => {
     (control, key) = open_hunt("replay repeats=2 server:1:close")
@@ -55,7 +56,7 @@ test "a client's retry is refused, and doesn't become the next run" with scenari
 
       retry = dial("client {key}")
       put(retry, "retry")
-      expect listen_to(retry) == under_way
+      expect listen_to(retry) == error_reply("a run is under way")
       put(control, "{report}\n")
       expect read_line(control) == next_line
     }
@@ -95,9 +96,9 @@ test "a stray client never gets a later run, and one that waits for its line doe
     expect read_line(next_client) == "go" and listen_to(next_server).text == "go\nreal"
     expect listen_to(strays[0])
       == if timing is :before_start {
-        Heard { text: "error a client is already waiting\n", end: :closed }
+        error_reply("a client is already waiting")
       } else {
-        under_way
+        error_reply("a run is under way")
       }
   })
 }
@@ -107,7 +108,7 @@ test "a server may dial ahead during a run" with scenarios {
     run = start_run("hunt")
     put(run.client, "GET 1234\r\n")
     server = dial("server {run.key}")
-    expect listen_to(server) == Heard { text: "", end: :open }
+    expect listen_to(server) == silence
     put(run.control, "pass\n")
     expect read_line(run.control).starts_with("run ")
     client = dial("client {run.key}")
@@ -138,7 +139,7 @@ fn expected_fates(side: Side, habits: [Habit]) -> List<Heard> {
   var fates = List<Heard>(), holder: Int? = none
   for at, habit in habits {
     if holder is some(held) and not habits[held].closes {
-      fates.push(Heard { text: "error a {side.name} is already waiting\n", end: :closed })
+      fates.push(error_reply("a {side.name} is already waiting"))
       continue
     }
 

@@ -2,7 +2,10 @@
 import net
 import tasks
 import server/scenarios { wait }
-import ./harness { Heard, Report, Run, Transcript, Word, dial, fail_if, listen_to, play_ends, put, read_line, start_run, with_relay }
+import ./harness {
+  Heard, Report, Run, Transcript, Word, dial, error_reply, fail_if, listen_to, play_ends, put,
+  read_line, silence, start_run, with_relay,
+}
 import ./survey { Survey }
 
 // Both ends send at once, read to the end, and hang up.
@@ -162,7 +165,7 @@ test "the hour for a report comes on top of the pauses in both directions" with 
   with_relay(() => {
     run = start_run("replay client:0:600000ms client:1:300000ms server:0:600000ms")
     wait(84m)
-    expect listen_to(run.control, 1s) == Heard { text: "", end: :open }
+    expect listen_to(run.control, 1s) == silence
     wait(2m)
     expect listen_to(run.control, 1s).end is not :open
   })
@@ -174,9 +177,8 @@ test "a report that's sent twice doesn't count for the next run" with scenarios 
     (client, server) = (dial("client {run.key}"), dial("server {run.key}"))
     wait(1s)
     put(run.control, "fail\nfail\n")
-    expect listen_to(run.control)
-      == Heard { text: "error a report came before its run\n", end: :closed }
-    expect listen_to(client) == Heard { text: "error a run is under way\n", end: :closed }
+    expect listen_to(run.control) == error_reply("a report came before its run")
+    expect listen_to(client) == error_reply("a run is under way")
     expect listen_to(server) == Heard { text: "", end: :closed }
   })
 }
@@ -198,7 +200,6 @@ test "nothing that's sent ahead of a run is taken for its report" with scenarios
 
     _ = tasks.sleep(delay)
     put(run.control, extra)
-    expect listen_to(run.control)
-      == Heard { text: "error a report came before its run\n", end: :closed }
+    expect listen_to(run.control) == error_reply("a report came before its run")
   })
 }

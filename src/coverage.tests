@@ -2,7 +2,10 @@
 import net
 import tasks
 import server/scenarios { wait }
-import ./harness { Transcript, Word, dial, fail_if, join_run, listen_to, play, play_ends, put, read_line, send_all, start_run, usual_request, with_relay }
+import ./harness {
+  Transcript, Word, dial, fail_if, join_run, listen_to, play, play_ends, put, read_line, send_all,
+  start_run, usual_request, with_relay,
+}
 
 // Every run passes. The client sends `first` in the first, and `later` in the others.
 fn play_requests(command: Str, first: Str, later: Str) -> Transcript {

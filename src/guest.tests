@@ -1,7 +1,9 @@
 // Scenes about how a run's streams end.
 import server/scenarios { kill, send_sigterm, wait }
 import ./plan { Side }
-import ./harness { Heard, Run, dial, join_run, listen_to, open_hunt, put, read_line, start_run, with_relay }
+import ./harness {
+  Heard, Run, dial, join_run, listen_to, open_hunt, put, read_line, silence, start_run, with_relay,
+}
 
 type Stop = report | bad_report | hang_up | shutdown | crash
 
@@ -146,7 +148,7 @@ test "a caller that hangs up while it waits gives up its place" with scenarios {
     first = dial(greeting)
     Net.shutdown(first)
     expect listen_to(first) == Heard { text: "", end: :closed }
-    expect listen_to(dial(greeting)) == Heard { text: "", end: :open }
+    expect listen_to(dial(greeting)) == silence
   })
 }
 
@@ -186,6 +188,6 @@ test "a caller that hangs up and dials again at once gets its place back" with s
       listen_to(dial(greeting))
     })
 
-    expect heard == Heard { text: "", end: :open }
+    expect heard == silence
   })
 }

@@ -12,8 +12,13 @@ pub fn with_relay(scene: fn()) {
 
 pub fn put(socket: net.Conn, bytes: [u8]) { expect Net.write(socket, bytes) is :sent }
 
-pub fn dial(greeting: Str) -> net.Conn {
+pub fn connect() -> net.Conn {
   :ok(socket) = Net.connect("127.0.0.1", 8090) else panic("the relay isn't listening")
+  socket
+}
+
+pub fn dial(greeting: Str) -> net.Conn {
+  socket = connect()
   put(socket, "{greeting}\n")
   socket
 }
@@ -27,6 +32,10 @@ pub fn read_line(socket: net.Conn) -> Text {
 
 pub type End = open | closed | reset
 pub data Heard { text: Text, end: End }
+
+pub const silence = Heard { text: "", end: :open }
+
+pub fn error_reply(reason: Str) -> Heard { Heard { text: "error {reason}\n", end: :closed } }
 
 // Reads until the stream ends, or `time` has passed.
 pub fn listen_to(socket: net.Conn, time: Duration = 5s) -> Heard {

@@ -2,7 +2,10 @@
 import net
 import tasks
 import server/scenarios
-import ./harness { Heard, Transcript, Word, dial, fail_if, join_run, listen_to, open_hunt, play, play_ends, put, read_line, send_all, send_command, skip_if, start_run, usual_request, with_relay }
+import ./harness {
+  Heard, Transcript, Word, dial, error_reply, fail_if, join_run, listen_to, open_hunt, play,
+  play_ends, put, read_line, send_all, send_command, skip_if, start_run, usual_request, with_relay,
+}
 
 // A recipe of short pauses in the client's stream.
 fn splits(offsets: [Int]) -> Text { offsets.map(offset => "client:{offset}:20ms").join(" ") }
@@ -49,8 +52,6 @@ test "a replay without skips makes the runs that it always has" with scenarios {
   })
 }
 
-const not_a_report = Heard { text: "error expected pass, fail or skip\n", end: :closed }
-
 test "a skip is an error at the same times as any other report" with scenarios {
   command = each("hunt", "sweep", "replay client:1:20ms")
   with_relay(() => {
@@ -66,7 +67,7 @@ test "a skip is an error at the same times as any other report" with scenarios {
     misspelled = start_run(command)
     misspelled.exchange()
     put(misspelled.control, "skipped\n")
-    expect listen_to(misspelled.control) == not_a_report
+    expect listen_to(misspelled.control) == error_reply("expected pass, fail or skip")
   })
 }
 
@@ -132,7 +133,7 @@ test "the tenth skip leaves time for its run's last bytes" with scenarios {
     put(control, "skip\n")
     _ = tasks.sleep(100ms)
     expect send_all(client, server, "late").text == "late"
-    expect listen_to(control) == Heard { text: "error too many skips\n", end: :closed }
+    expect listen_to(control) == error_reply("too many skips")
   })
 }
 
@@ -256,7 +257,7 @@ test "an error isn't followed by a count of skips" with scenarios {
     expect read_line(run.control) == "run uncut"
     _ends = join_run(run.key)
     put(run.control, "maybe\n")
-    expect listen_to(run.control) == not_a_report
+    expect listen_to(run.control) == error_reply("expected pass, fail or skip")
   })
 }
 
