@@ -1,11 +1,105 @@
-// Scenes about which of the callers that dial in get a run.
+// Scenes about callers that dial in and wait, and which of them get a run.
 import net
 import tasks
 import server/scenarios { wait }
 import ./plan { Side }
 import ./harness {
-  Heard, dial, error_reply, expect_go, listen_to, open_hunt, put, read_line, silence, start_run,
-  with_relay,
+  Heard, dial, error_reply, expect_go, join_run, listen_to, open_hunt, put, read_line, silence,
+  start_run, with_relay,
+}
+
+test "a caller needs the key, and a free place" with scenarios {
+  with_relay(() => {
+    (_control, key) = open_hunt("hunt")
+    expect listen_to(dial("client guess"), 1s) == error_reply("no such hunt")
+    first = dial("server {key}")
+    expect listen_to(first, 1s) == silence
+    expect listen_to(dial("server {key}"), 1s) == error_reply("a server is already waiting")
+    Net.close(first)
+    server = dial("server {key}")
+    expect listen_to(server, 1s) == silence
+    expect_go(dial("client {key}"), server)
+  })
+}
+
+test "bytes that are sent before the go aren't lost" with scenarios {
+  with_relay(() => {
+    (_control, key) = open_hunt("hunt")
+    client = dial("client {key}")
+    for piece in ["early", " bird"] {
+      put(client, piece)
+      expect listen_to(client, 1s) == silence
+    }
+
+    Net.close(client)
+    expect listen_to(dial("server {key}"), 1s).text == "go\nearly bird"
+  })
+}
+
+test "callers who dial at once are paired within their own hunts" with scenarios {
+  with_relay(() => {
+    hunts = [open_hunt("hunt"), open_hunt("hunt")]
+    sides = ["client", "server"]
+    replies = simulate(only: [], () => tasks.map_index(4, i => {
+      caller = dial("{sides[i % 2]} {hunts[i / 2].1}")
+      put(caller, "from {i}")
+      listen_to(caller).text
+    }))
+
+    expect replies == ["go\nfrom 1", "go\nfrom 0", "go\nfrom 3", "go\nfrom 2"]
+  })
+}
+
+test "of the servers who dial at once, one gets the place" with scenarios {
+  with_relay(() => {
+    (_control, key) = open_hunt("hunt")
+    servers = simulate(only: [], () => tasks.map_index(3, _ => {
+      server = dial("server {key}")
+      reply = listen_to(server, 1s).text
+      (server, reply)
+    }))
+
+    replies = servers.map(((_, reply)) => reply)
+    refusal = "error a server is already waiting\n"
+    expect replies.sorted() == ["", refusal, refusal]
+
+    client = dial("client {key}")
+    put(client, "hi")
+    expect listen_to(client, 1s).text == "go\n"
+    (waiting, _) = servers[replies.find("") else panic("nobody waits")]
+    expect listen_to(waiting, 1s).text == "go\nhi"
+  })
+}
+
+// Gives `scene` each first line with which a caller has to wait. Only a server may during a run.
+fn with_each_wait(scene: fn(Str)) {
+  (side, is_in_run) = each((Side.client, false), (Side.server, false), (Side.server, true))
+  with_relay(() => {
+    (_control, key) = open_hunt("hunt")
+    _ends: (net.Conn, net.Conn)? = if is_in_run { join_run(key) } else { none }
+    scene("{side.name} {key}")
+  })
+}
+
+test "a caller that hangs up while it waits gives up its place" with scenarios {
+  with_each_wait(greeting => {
+    first = dial(greeting)
+    Net.shutdown(first)
+    expect listen_to(first) == Heard { text: "", end: :closed }
+    expect listen_to(dial(greeting)) == silence
+  })
+}
+
+test "a caller that hangs up and dials again at once gets its place back" with scenarios {
+  hang_ups = each(1, 2)
+  with_each_wait(greeting => {
+    heard = simulate(only: [], () => {
+      for _ in 0..hang_ups { Net.close(dial(greeting)) }
+      listen_to(dial(greeting))
+    })
+
+    expect heard == silence
+  })
 }
 
 test "a server that greeted and closed gives way to a new one, and one that stayed doesn't"

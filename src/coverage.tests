@@ -226,7 +226,7 @@ type Tenths = Int where 0 <= it <= 4
 data Habit { client: Length, server: Length, report_after: Tenths, report: Word }
 type Habits = List<Habit> where 1 <= it.size <= 4
 
-// Follows the ticket's words, and uses none of the relay's code. Pauses take a tenth of a second.
+// Follows README.md, and uses none of the relay's code. Pauses take a tenth of a second.
 fn is_made(recipe: Str, side: Str, offset: Int, habit: Habit) -> Bool {
   sent = if side == "client" { habit.client } else { habit.server }
   cuts = recipe.words().filter(cut => cut.starts_with(side))

@@ -170,3 +170,6 @@ pub fn play(command: Str, report: fn(Run) -> Word) -> Transcript {
     report(run)
   })
 }
+
+// A recipe of short pauses in the client's stream.
+pub fn splits(offsets: [Int]) -> Text { offsets.map(offset => "client:{offset}:20ms").join(" ") }

@@ -1,9 +1,73 @@
-// Plays generated runs through the real main, against a slow model of what a recipe means.
+// Scenes about what a run's streams deliver, and when. Examples come first, and then generated
+// runs, which are held against a slow model of what a recipe means.
 import net
 import tasks
-import server/scenarios
-import ./harness { End, Heard, listen_to, put, start_run, with_relay }
+import server/scenarios { wait }
+import ./harness { End, Heard, dial, listen_to, put, silence, start_run, with_relay }
 import ./plan { Side }
+
+test "a run carries bytes both ways, and its report ends it" with scenarios {
+  with_relay(() => {
+    run = start_run("hunt")
+    put(run.client, "GET / HTTP/1.1\r\n\r\n")
+    expect listen_to(run.client, 1s) == silence
+    put(run.server, "pong")
+    expect listen_to(run.server, 1s).text == "GET / HTTP/1.1\r\n\r\n"
+    expect listen_to(run.client, 1s).text == "pong"
+    put(run.control, "fail\n")
+    expect listen_to(run.control, 1s).text == "broken uncut\n"
+    expect listen_to(run.client, 1s).end is :reset and listen_to(run.server, 1s).end is :reset
+  })
+}
+
+test "a pause holds back the bytes after its offset, for as long as it says" with scenarios {
+  with_relay(() => {
+    run = start_run("replay client:7:1500ms client:2:700ms")
+    put(run.client, "id=12345\r\n")
+    expect listen_to(run.server, 690ms).text == "id"
+    expect listen_to(run.server, 110ms).text == "=1234"
+    expect listen_to(run.server, 1390ms).text == ""
+    expect listen_to(run.server, 110ms).text == "5\r\n"
+  })
+}
+
+test "a pause in one direction doesn't hold up the other" with scenarios {
+  with_relay(() => {
+    run = start_run("replay server:0:60000ms")
+    put(run.server, "held")
+    expect listen_to(run.server, 1s) == silence
+    put(run.client, "free")
+    expect listen_to(run.client, 1s) == silence
+    expect listen_to(run.server, 1s).text == "free"
+  })
+}
+
+test "a close delivers the bytes before its offset, and no more" with scenarios {
+  with_relay(() => {
+    run = start_run("replay client:3:close")
+    put(run.server, "hello")
+    expect listen_to(run.server, 1s) == silence
+    put(run.client, "abcdef")
+    expect listen_to(run.client, 1s).text == "hello"
+    expect listen_to(run.server, 1s) == Heard { text: "abc", end: :closed }
+  })
+}
+
+test "a run's held bytes never reach a server that has dialed in for the next" with scenarios {
+  with_relay(() => {
+    run = start_run("replay client:2:5000ms")
+    next_server = dial("server {run.key}")
+    expect listen_to(next_server, 1s) == silence
+    put(run.client, "first")
+    wait(100ms)
+    put(run.control, "fail\n")
+    expect listen_to(run.control, 1s).text == "run client:2:5000ms\n"
+    next_client = dial("client {run.key}")
+    put(next_client, "second")
+    expect listen_to(next_client, 1s).text == "go\n"
+    expect listen_to(next_server, 10s).text == "go\nsecond"
+  })
+}
 
 // Offsets and sizes are small, so that cuts often tie, or fall at an end of the stream.
 type Few = Int where 0 <= it <= 4

@@ -1,9 +1,9 @@
 // Scenes about how a run's streams end.
+import net
+import tasks
 import server/scenarios { kill, send_sigterm, wait }
 import ./plan { Side }
-import ./harness {
-  Heard, Run, dial, join_run, listen_to, open_hunt, put, read_line, silence, start_run, with_relay,
-}
+import ./harness { Heard, Run, listen_to, put, read_line, start_run, with_relay }
 
 type Stop = report | bad_report | hang_up | shutdown | crash
 
@@ -133,25 +133,6 @@ test "a reset is passed on as a reset, and the hunt goes on" with scenarios {
   })
 }
 
-// Gives `scene` each first line with which a caller has to wait. Only a server may during a run.
-fn with_each_wait(scene: fn(Str)) {
-  (side, is_in_run) = each((Side.client, false), (Side.server, false), (Side.server, true))
-  with_relay(() => {
-    (_control, key) = open_hunt("hunt")
-    _ends: (net.Conn, net.Conn)? = if is_in_run { join_run(key) } else { none }
-    scene("{side.name} {key}")
-  })
-}
-
-test "a caller that hangs up while it waits gives up its place" with scenarios {
-  with_each_wait(greeting => {
-    first = dial(greeting)
-    Net.shutdown(first)
-    expect listen_to(first) == Heard { text: "", end: :closed }
-    expect listen_to(dial(greeting)) == silence
-  })
-}
-
 test "an answer waits for a client that's still sending into its closed direction" with scenarios {
   with_relay(() => {
     run = start_run("replay client:2:close")
@@ -177,17 +158,5 @@ test "a client that goes on sending to a server that has gone soon gets an error
     }
 
     expect seconds < 15
-  })
-}
-
-test "a caller that hangs up and dials again at once gets its place back" with scenarios {
-  hang_ups = each(1, 2)
-  with_each_wait(greeting => {
-    heard = simulate(only: [], () => {
-      for _ in 0..hang_ups { Net.close(dial(greeting)) }
-      listen_to(dial(greeting))
-    })
-
-    expect heard == silence
   })
 }

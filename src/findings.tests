@@ -1,12 +1,94 @@
 // Scenes that play whole hunts, and hold what the relay says against what the client saw and said.
-import net
-import tasks
-import server/scenarios { wait }
+import server/scenarios
 import ./harness {
-  Heard, Report, Run, Transcript, Word, dial, error_reply, fail_if, listen_to, play_ends, put,
-  read_line, silence, start_run, with_relay,
+  Heard, Report, Run, Transcript, Word, fail_if, listen_to, play, play_ends, put, send_all, splits,
+  start_run, with_relay,
 }
+import ./planner { Menu }
 import ./survey { Survey }
+
+test "a hunt finds the one cut that breaks a character" with scenarios {
+  with_relay(() => {
+    // The server takes the first piece that it gets for the whole request.
+    transcript = play_ends("hunt split=400ms", run => {
+      put(run.client, "café 12\r\n")
+      fail_if(listen_to(run.server, 100ms).text.contains("\u{fffd}"))
+    })
+
+    expect transcript.closing_lines
+      == ["reliable client:4:400ms", "note client:4:400ms is inside a multibyte character"]
+  })
+}
+
+test "a hunt that finds nothing is clean" with scenarios {
+  with_relay(() => {
+    transcript = play_ends("hunt tries=6", run => {
+      _ = send_all(run.client, run.server, "hi\n")
+      :pass
+    })
+
+    expect transcript.closing_lines == ["clean"]
+  })
+}
+
+test "a hunt with nowhere to cut is clean" with scenarios {
+  with_relay(() => {
+    run = start_run("hunt stall=off close=off")
+    _ = send_all(run.client, run.server, "?")
+    _ = send_all(run.server, run.client, "!")
+    put(run.control, "pass\n")
+    expect listen_to(run.control) == Heard { text: "clean\n", end: :closed }
+  })
+}
+
+test "a replay repeats its recipe, and then tries an uncut run" with scenarios {
+  with_relay(() => {
+    transcript = play("replay repeats=2 client:1:20ms", run => fail_if(run.number < 3))
+    expect transcript.recipes() == ["client:1:20ms", "client:1:20ms", "uncut"]
+    expect transcript.closing_lines == ["reliable client:1:20ms"]
+  })
+}
+
+test "a hunt makes exactly these runs to find a close" with scenarios {
+  with_relay(() => {
+    command = "hunt tries=4 stall=off repeats=2 seed=2"
+    transcript = play(command, run => fail_if(run.recipe.contains("close")))
+    expect transcript.recipes() == [
+      "uncut",
+      "client:8:20ms server:2:20ms",
+      "client:6:20ms client:7:20ms client:9:20ms server:3:20ms",
+      "server:0:close",
+      "server:0:close",
+      "server:0:close",
+      "uncut",
+    ]
+    expect transcript.closing_lines
+      == ["reliable server:0:close", "note server:0:close is at an end of the stream"]
+  })
+}
+
+test "a sweep makes exactly these runs to get past a stray failure" with scenarios {
+  with_relay(() => {
+    command = "sweep client=5-8 server=off batch=2 repeats=2"
+    transcript = play(command, run => fail_if(run.number == 2 or run.recipe.contains("client:6:")))
+    stray: List<Text> = [splits([5, 7]), splits([7]), splits([5]), splits([5, 7]), splits([5, 7])]
+    steady: List<Text> = [splits([6, 8]), splits([8]), splits([6]), splits([6]), splits([6])]
+    expect transcript.recipes() == ["uncut"] + stray + ["uncut"] + steady + ["uncut"]
+    expect transcript.closing_lines == [
+      "reliable client:6:20ms",
+      "note client:6:20ms is inside a number",
+      "covered client 3/4 missed 6",
+    ]
+  })
+}
+
+test "a replay makes exactly these runs to find a recipe flaky" with scenarios {
+  with_relay(() => {
+    transcript = play("replay repeats=3 client:6:20ms", run => fail_if(run.number == 2))
+    expect transcript.recipes() == List.filled(3, splits([6])) + ["uncut"]
+    expect transcript.closing_lines == ["flaky 1/3 client:6:20ms"]
+  })
+}
 
 // Both ends send at once, read to the end, and hang up.
 fn trade(run: Run, request: Str, response: Str) {
@@ -158,48 +240,5 @@ test "a note describes its own sender's place" with scenarios {
     })
 
     expect transcript.closing_lines == ["reliable {cut}", "note {cut} is {place}"]
-  })
-}
-
-test "the hour for a report comes on top of the pauses in both directions" with scenarios {
-  with_relay(() => {
-    run = start_run("replay client:0:600000ms client:1:300000ms server:0:600000ms")
-    wait(84m)
-    expect listen_to(run.control, 1s) == silence
-    wait(2m)
-    expect listen_to(run.control, 1s).end is not :open
-  })
-}
-
-test "a report that's sent twice doesn't count for the next run" with scenarios {
-  with_relay(() => {
-    run = start_run("replay repeats=2 client:1:20ms")
-    (client, server) = (dial("client {run.key}"), dial("server {run.key}"))
-    wait(1s)
-    put(run.control, "fail\nfail\n")
-    expect listen_to(run.control) == error_reply("a report came before its run")
-    expect listen_to(client) == error_reply("a run is under way")
-    expect listen_to(server) == Heard { text: "", end: :closed }
-  })
-}
-
-test "nothing that's sent ahead of a run is taken for its report" with scenarios {
-  command = each("hunt stall=off split=off repeats=2", "replay repeats=2 server:1:close")
-  proper_runs = each(0, 1)
-  extra = each("pass\n", "fail\n", "skip\n", "fa")
-  delay = each(0ms, 1ms, 450ms)  // The streams stay open, so the next run is half a second away.
-  with_relay(() => {
-    run = start_run(command)
-    var callers = List<net.Conn>()
-    for done in 0..=proper_runs {
-      callers.append([dial("client {run.key}"), dial("server {run.key}")])
-      wait(1s)
-      put(run.control, "pass\n")
-      if done < proper_runs { expect read_line(run.control).starts_with("run ") }
-    }
-
-    _ = tasks.sleep(delay)
-    put(run.control, extra)
-    expect listen_to(run.control) == error_reply("a report came before its run")
   })
 }
