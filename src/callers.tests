@@ -4,8 +4,8 @@ import tasks
 import server/scenarios { wait }
 import ./plan { Side }
 import ./harness {
-  Heard, dial, error_reply, expect_go, join_run, listen_to, open_hunt, put, read_line, silence,
-  start_run, with_relay,
+  Heard, connect, dial, error_reply, expect_go, join_run, listen_to, open_hunt, put, read_line,
+  send_all, silence, start_run, usual_request, with_relay,
 }
 
 test "a caller needs the key, and a free place" with scenarios {
@@ -207,6 +207,37 @@ test "a server may dial ahead during a run" with scenarios {
     expect read_line(run.control).starts_with("run ")
     client = dial("client {run.key}")
     expect_go(client, server)
+  })
+}
+
+test "a client has dialed in when its first line arrives, and not when it connects" with scenarios {
+  with_relay(() => {
+    run = start_run("replay repeats=2 client:9:1ms")
+    client = connect()
+    run.exchange()
+    put(run.control, "pass\n")
+    expect read_line(run.control) == "run client:9:1ms"
+    put(client, "client {run.key}\n")
+    expect_go(client, dial("server {run.key}"))
+  })
+}
+
+test "a second server waits for the next run, if this one starts before it's refused"
+    with scenarios {
+  with_relay(() => {
+    (control, key) = open_hunt("replay repeats=2 client:9:1ms")
+    first = dial("server {key}")
+    wait(200ms)
+    second = dial("server {key}")
+    wait(20ms)
+    client = dial("client {key}")
+    expect_go(client, first)
+    _ = send_all(client, first, usual_request)
+    _ = send_all(first, client, "OK\r\n")
+    expect listen_to(second) == silence
+    put(control, "pass\n")
+    expect read_line(control) == "run client:9:1ms"
+    expect_go(dial("client {key}"), second)
   })
 }
 

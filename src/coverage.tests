@@ -36,6 +36,15 @@ test "a sweep can keep to the awkward places" with scenarios {
   })
 }
 
+test "only plain decimals are numbers to a sweep of awkward places" with scenarios {
+  request = "1a [1e10]\r\n"
+  with_relay(() => {
+    transcript = play_requests("sweep server=off places=awkward cut=1ms", request, request)
+    expect transcript.recipes() == ["uncut", "client:7:1ms client:9:1ms client:10:1ms"]
+    expect transcript.closing_lines == ["clean", "covered client 3/3"]
+  })
+}
+
 test "a sweep stops at a reliable recipe, and says what it missed" with scenarios {
   with_relay(() => {
     transcript = play("sweep server=off batch=1", run => fail_if(run.recipe.contains("client:6:")))
@@ -168,6 +177,15 @@ test "a sweep stops at its third flaky recipe, or at a broken server" with scena
   })
 }
 
+test "broken may name the recipe after the one that wedged the server" with scenarios {
+  with_relay(() => {
+    transcript = play("sweep server=off batch=1 cut=1ms", run => fail_if(run.number > 7))
+    plans = [1, 2, 3, 4, 5, 6, 7, 7, 7, 7, 7, 7].map(offset => "client:{offset}:1ms")
+    expect transcript.recipes() == ["uncut"] + plans + ["uncut"]
+    expect transcript.closing_lines == ["broken client:7:1ms", "covered client 6/9 missed 7 8 9"]
+  })
+}
+
 test "a cut isn't made by a byte that's sent after the report" with scenarios {
   cut = each("20ms", "close")
   with_relay(() => {
@@ -201,6 +219,27 @@ test "a cut that was made still counts if its sender then resets" with scenarios
     })
 
     expect transcript.closing_lines == ["partial", "covered client 1/3 missed 2 3"]
+  })
+}
+
+test "a pause covers its place even if its receiver has hung up" with scenarios {
+  with_relay(() => {
+    transcript = play_ends("sweep server=off client=4-4 cut=200ms", run => {
+      if run.number == 1 {
+        run.exchange()
+        return :pass
+      }
+
+      put(run.client, usual_request)
+      var bytes = List<u8>()
+      while bytes.size < 4 { expect Net.read(run.server, edit bytes, 1) is :ok(_) }
+      Net.close(run.server)
+      wait(400ms)
+      :pass
+    })
+
+    expect transcript.recipes() == ["uncut", "client:4:200ms"]
+    expect transcript.closing_lines == ["clean", "covered client 1/1"]
   })
 }
 

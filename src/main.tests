@@ -1,8 +1,8 @@
 // Scenes about the relay as a whole: first lines, keys, strangers and shutdowns.
 import server/scenarios { checkpoint, send_sigterm }
 import ./harness {
-  Heard, connect, dial, error_reply, join_run, listen_to, open_hunt, put, silence, start_run,
-  with_relay,
+  Heard, connect, dial, error_reply, join_run, listen_to, open_hunt, put, read_line, send_all,
+  send_command, silence, start_run, usual_request, with_relay,
 }
 
 test "each hunt gets a key of its own" with scenarios {
@@ -24,6 +24,39 @@ test "a bad first line is refused, and closes the connection" with scenarios {
     endless = connect()
     put(endless, "x".repeat(5000))
     expect listen_to(endless, 1s) == error_reply("the line is too long")
+  })
+}
+
+test "a first line may have 4096 bytes, not counting its ending" with scenarios {
+  ending = each("\n", "\r\n")
+  with_relay(() => {
+    (longest, too_long) = (connect(), connect())
+    put(longest, "hunt".pad_end(4096) + ending)
+    expect read_line(longest).starts_with("key ")
+    put(too_long, "hunt".pad_end(4097) + ending)
+    expect listen_to(too_long) == error_reply("the line is too long")
+  })
+}
+
+test "the relay reads CR LF, leading zeros and a repeated option, and answers plainly"
+    with scenarios {
+  with_relay(() => {
+    // `dial` adds the LF, and `read_line` would keep a CR.
+    (control, key) = send_command("replay repeats=9 client:007:01ms repeats=2\r")
+    expect key.size == 32
+    for (recipe, report) in [
+      ("client:7:1ms", "fail"),
+      ("client:7:1ms", "fail"),
+      ("uncut", "pass"),
+    ] {
+      expect read_line(control) == "run {recipe}"
+      (client, server) = join_run("{key}\r")
+      expect send_all(client, server, usual_request).text == usual_request
+      expect send_all(server, client, "OK\r\n").text == "OK\r\n"
+      put(control, "{report}\r\n")
+    }
+
+    expect listen_to(control) == Heard { text: "reliable client:7:1ms\n", end: :closed }
   })
 }
 
