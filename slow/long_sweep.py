@@ -3,37 +3,31 @@
 
     PROGRAM=tmp/main PORT=9000 slow/long_sweep.py
 """
-import os
 import socket
 import statistics
-import subprocess
+import sys
 import time
+from pathlib import Path
+
+sys.path.insert(0, str(Path(__file__).resolve().parent.parent / "test"))
+from harness import Relay
 
 PLACES = 100_000
-ADDRESS = ("127.0.0.1", int(os.environ["PORT"]))
 REQUEST = b"7" * (PLACES + 1)
 
 
-def dial(greeting):
-    connection = socket.create_connection(ADDRESS, timeout=30)
-    connection.sendall(f"{greeting}\n".encode())
-    return connection
-
-
 def bytes_delivered(key):
-    with dial(f"client {key}") as client, dial(f"server {key}") as server:
-        for end in client, server:
-            assert end.recv(3) == b"go\n"
+    client, server = relay.join_run(key)
+    with client, server:
         client.sendall(REQUEST)
         client.shutdown(socket.SHUT_WR)
         return len(server.makefile("rb").read())
 
 
 def sweep():
-    control = dial("sweep server=off cut=close")
+    control, key = relay.open_hunt("sweep server=off cut=close")
     lines = (line.strip() for line in control.makefile())
-    key = next(lines).removeprefix("key ")
-    assert next(lines) == "run uncut" and bytes_delivered(key) == len(REQUEST)
+    assert bytes_delivered(key) == len(REQUEST)
 
     waits = []
     for offset in range(1, PLACES + 1):
@@ -51,10 +45,5 @@ def sweep():
     assert last < 3 * first
 
 
-command = [os.environ["PROGRAM"], "--listen", "%s:%d" % ADDRESS]
-with subprocess.Popen(command, stdout=subprocess.PIPE) as relay:
-    try:
-        relay.stdout.readline()
-        sweep()
-    finally:
-        relay.terminate()
+with Relay(timeout=30) as relay:
+    sweep()

@@ -3,31 +3,22 @@
 import contextlib
 import os
 import socket
-import subprocess
 import tempfile
 import time
 from concurrent.futures import ThreadPoolExecutor
 
-ADDRESS = ("127.0.0.1", int(os.environ["PORT"]))
+from harness import Relay
+
 FILE_SIZE = 64 << 20
 MAX_DELAY = 0.2
-
-
-def dial(greeting):
-    connection = socket.create_connection(ADDRESS)
-    connection.sendall(f"{greeting}\n".encode())
-    return connection
 
 
 class Run:
     """The first run of a replay."""
 
     def __init__(self, recipe):
-        self.control = dial(f"replay {recipe}")
-        self.key = self.control.makefile().readline().split()[1]
-        self.client, self.server = dial(f"client {self.key}"), dial(f"server {self.key}")
-        for end in self.client, self.server:
-            assert end.recv(3, socket.MSG_WAITALL) == b"go\n"
+        self.control, self.key = relay.open_hunt(f"replay {recipe}")
+        self.client, self.server = relay.join_run(self.key)
 
 
 def flood(sender, seconds):
@@ -59,12 +50,12 @@ def flood_after_close():
 
 def senders():
     """Yields a connection in each state that one can be in, with a name for that state."""
-    yield "no first line", socket.create_connection(ADDRESS)
-    yield "refused", dial("client guess")
+    yield "no first line", relay.connect()
+    yield "refused", relay.dial("client guess")
 
     run = Run("client:5:600000ms")
     yield "paused", run.client
-    yield "waiting", dial(f"server {run.key}")
+    yield "waiting", relay.dial(f"server {run.key}")
     yield "control", run.control
 
     run = Run("client:5:1ms")
@@ -102,16 +93,11 @@ def flood_in_every_state():
             flooding.result()
 
 
-command = [os.environ["PROGRAM"], "--listen", "%s:%d" % ADDRESS]
 with (
     tempfile.TemporaryFile(buffering=0) as cached,
     ThreadPoolExecutor() as threads,
-    subprocess.Popen(command, stdout=subprocess.PIPE) as relay,
+    Relay(timeout=None) as relay,  # With a timeout, sendfile wouldn't block.
 ):
-    try:
-        cached.write(b"x" * FILE_SIZE)
-        relay.stdout.readline()
-        flood_in_every_state()
-        flood_after_close()
-    finally:
-        relay.terminate()
+    cached.write(b"x" * FILE_SIZE)
+    flood_in_every_state()
+    flood_after_close()

@@ -5,81 +5,58 @@ import itertools
 import os
 import signal
 import socket
-import subprocess
 import time
 
-ADDRESS = ("127.0.0.1", int(os.environ["PORT"]))
+from harness import Relay, read_line
+
 SIDES = [("server", "client"), ("client", "server")]
-
-
-def connect():
-    connection = socket.create_connection(ADDRESS, timeout=10)
-    connection.setsockopt(socket.IPPROTO_TCP, socket.TCP_NODELAY, 1)
-    return connection
-
-
-def dial(greeting, connection=None):
-    connection = connection or connect()
-    connection.sendall(f"{greeting}\n".encode())
-    return connection
-
-
-def read_line(connection):
-    return connection.makefile("rb", buffering=0).readline().decode().strip()
-
-
-def open_hunt(command):
-    control = dial(command)
-    key = read_line(control).removeprefix("key ")
-    assert read_line(control).startswith("run ")
-    return control, key
 
 
 @contextlib.contextmanager
 def frozen():
-    read_line(dial("client guess"))  # By its answer, the relay has taken all that came before.
-    relay.send_signal(signal.SIGSTOP)
-    os.waitpid(relay.pid, os.WUNTRACED)
+    read_line(relay.dial("client guess"))  # By its answer, the relay has taken all that came before.
+    relay.process.send_signal(signal.SIGSTOP)
+    os.waitpid(relay.process.pid, os.WUNTRACED)
     try:
         yield
     finally:
-        relay.send_signal(signal.SIGCONT)
+        relay.process.send_signal(signal.SIGCONT)
 
 
 def run_goes_to_live_caller(side, other_side, leavers, connected_early):
     """Each leaver sends some bytes or none, and closes. A live caller follows them."""
-    control, key = open_hunt("hunt")
-    early = {name: connect() for name in connected_early}
-    first = dial(f"{side} {key}") if "first" in early else None
+    control, key = relay.open_hunt("hunt")
+    early = {name: relay.connect() for name in connected_early}
+    first = relay.dial(f"{side} {key}") if "first" in early else None
     with frozen():
-        stranger = connect()  # Now the relay will take new connections before it reads old ones.
+        stranger = relay.connect()  # Now the relay will take new connections before it reads old ones.
         for at, sent in enumerate(leavers):
-            leaver = first if first and at == 0 else dial(f"{side} {key}", early.get(at))
+            leaver = first if first and at == 0 else relay.dial(f"{side} {key}", early.get(at))
             leaver.sendall(sent)
             leaver.close()
-        live = dial(f"{side} {key}\nlive", early.get("live"))
-        other = dial(f"{other_side} {key}", early.get("other"))
+        live = relay.dial(f"{side} {key}\nlive", early.get("live"))
+        other = relay.dial(f"{other_side} {key}", early.get("other"))
     assert [read_line(other), read_line(other), read_line(live)] == ["go", "live", "go"]
 
 
 def run_waits_for_live_caller(side, other_side, connected_early):
-    control, key = open_hunt("hunt")
-    early = {name: connect() for name in connected_early}
-    first = dial(f"{side} {key}") if "first" in early else None
+    control, key = relay.open_hunt("hunt")
+    early = {name: relay.connect() for name in connected_early}
+    first = relay.dial(f"{side} {key}") if "first" in early else None
     with frozen():
-        stranger = connect()
-        (first or dial(f"{side} {key}", early.get(0))).close()
-        other = dial(f"{other_side} {key}", early.get("other"))
+        stranger = relay.connect()
+        (first or relay.dial(f"{side} {key}", early.get(0))).close()
+        other = relay.dial(f"{other_side} {key}", early.get("other"))
     time.sleep(0.01)
-    live = dial(f"{side} {key}\nlive")
+    live = relay.dial(f"{side} {key}\nlive")
     assert [read_line(other), read_line(other), read_line(live)] == ["go", "live", "go"]
 
 
 def listener_that_dials_second_gets_run(side, other_side):
-    control, key = open_hunt("hunt")
+    control, key = relay.open_hunt("hunt")
     with frozen():
-        first = dial(f"{side} {key}\nhello")
-        second = dial(f"{other_side} {key}")
+        first = relay.dial(f"{side} {key}\nhello")
+        second = relay.dial(f"{other_side} {key}")
         second.shutdown(socket.SHUT_WR)
     assert [read_line(second), read_line(second), read_line(first)] == ["go", "hello", "go"]
 
@@ -100,19 +77,19 @@ def departed_callers():
 
 def retry_is_refused(crowd_size, is_connected_early):
     """The retry comes before the report, but may be behind a crowd in the system's queue."""
-    control, key = open_hunt("replay client:9:1ms")
-    with dial(f"client {key}") as client, dial(f"server {key}") as server:
-        assert read_line(client) == read_line(server) == "go"
-    server = dial(f"server {key}")
-    early = connect() if is_connected_early else None
+    control, key = relay.open_hunt("replay client:9:1ms")
+    for end in relay.join_run(key):
+        end.close()
+    server = relay.dial(f"server {key}")
+    early = relay.connect() if is_connected_early else None
     with frozen():
         control.sendall(b"fa")  # Now the relay will read the report first.
-        crowd = [connect() for _ in range(crowd_size)]
-        retry = dial(f"client {key}\nretry", early)
+        crowd = [relay.connect() for _ in range(crowd_size)]
+        retry = relay.dial(f"client {key}\nretry", early)
         control.sendall(b"il\n")
     assert read_line(retry) == "error a run is under way"
     assert read_line(control) == "run client:9:1ms"
-    client = dial(f"client {key}\nreal")
+    client = relay.dial(f"client {key}\nreal")
     assert [read_line(client), read_line(server), read_line(server)] == ["go", "go", "real"]
 
 
@@ -121,11 +98,6 @@ def stray_clients():
         retry_is_refused(crowd_size, is_connected_early)
 
 
-command = [os.environ["PROGRAM"], "--listen", "%s:%d" % ADDRESS]
-with subprocess.Popen(command, stdout=subprocess.PIPE) as relay:
-    try:
-        relay.stdout.readline()
-        departed_callers()
-        stray_clients()
-    finally:
-        relay.terminate()
+with Relay(timeout=10) as relay:
+    departed_callers()
+    stray_clients()

@@ -35,12 +35,23 @@ fn dial(port: net.Port, greeting: Str) -> net.Conn {
   socket
 }
 
-fn start_run(port: net.Port, command: Str) -> Run {
+// Returns the control connection and the key. It leaves the first `run` line to be read.
+fn send_command(port: net.Port, command: Str) -> (net.Conn, Text) {
   control = dial(port, command)
-  key = read_line(control).trim_prefix("key ")
-  client = dial(port, "client {key}")
-  server = dial(port, "server {key}")
+  key: Text = read_line(control).trim_prefix("key ")
+  (control, key)
+}
+
+// Returns the client's and the server's sockets.
+fn join_run(port: net.Port, key: Str) -> (net.Conn, net.Conn) {
+  (client, server) = (dial(port, "client {key}"), dial(port, "server {key}"))
   check(read_line(client) == "go" and read_line(server) == "go", "the run starts")
+  (client, server)
+}
+
+fn start_run(port: net.Port, command: Str) -> Run {
+  (control, key) = send_command(port, command)
+  (client, server) = join_run(port, key)
   Run { key, control, client, server }
 }
 
@@ -184,8 +195,7 @@ fn redial(port: net.Port) {
 // The other side dials in before the relay has had time to see the hang-up.
 fn redial_as_run_starts(port: net.Port, side: Str, other_side: Str) {
   for _ in 0..500 {
-    control = dial(port, "hunt")
-    key = read_line(control).trim_prefix("key ")
+    (_control, key) = send_command(port, "hunt")
     Net.close(dial(port, "{side} {key}"))
     second = dial(port, "{side} {key}")
     other = dial(port, "{other_side} {key}\nGET 1234\r")
@@ -243,14 +253,11 @@ fn large_streams(port: net.Port) {
 // Plays a hunt in which the client sends `message`, and fails unless the server gets all of it.
 // Returns the finding.
 fn play_hunt(port: net.Port, message: Str) -> Text {
-  control = dial(port, "hunt split=off stall=off tries=1000")
-  key = read_line(control).trim_prefix("key ")
+  (control, key) = send_command(port, "hunt split=off stall=off tries=1000")
   loop {
     line = read_line(control)
     if not line.starts_with("run ") { return line }
-    client = dial(port, "client {key}")
-    server = dial(port, "server {key}")
-    check(read_line(client) == "go" and read_line(server) == "go", "the run starts")
+    (client, server) = join_run(port, key)
     client.add(message)
     Net.shutdown(client)
     received = read_to_end(server)
@@ -268,14 +275,11 @@ fn many_hunts(port: net.Port) {
 // Plays a sweep in which the client sends `request`, and the report comes the moment that the
 // server has all that it will get. Returns the lines that follow the last run.
 fn play_sweep(port: net.Port, options: Str, request: [u8], passes: fn(Str) -> Bool) -> Text {
-  control = dial(port, "sweep server=off {options}")
-  key = read_line(control).trim_prefix("key ")
+  (control, key) = send_command(port, "sweep server=off {options}")
   loop {
     line = read_line(control)
     recipe = line.strip_prefix("run ") else return "{line}\n{read_to_end(control).utf8_lossy()}"
-    client = dial(port, "client {key}")
-    server = dial(port, "server {key}")
-    check(read_line(client) == "go" and read_line(server) == "go", "the run starts")
+    (client, server) = join_run(port, key)
     var left = recipe.trim_prefix("client:").trim_suffix(":close").to_int() else request.size
     _ = tasks.all(
       () => while left > 0 {
@@ -316,14 +320,13 @@ fn large_sweeps(port: net.Port) {
 
 // The most repeats that there can be, each after as many skips as are allowed.
 fn longest_replay(port: net.Port) {
-  control = dial(port, "replay repeats=100 client:1:close")
-  key = read_line(control).trim_prefix("key ")
+  (control, key) = send_command(port, "replay repeats=100 client:1:close")
   for run in 1..=1010 {
     (recipe, verdict) = if run <= 1000 { ("client:1:close", "fail") } else { ("uncut", "pass") }
     check(read_line(control) == "run {recipe}", "a skipped run is made again")
-    ends = [dial(port, "client {key}"), dial(port, "server {key}")]
-    for end in ends { check(read_line(end) == "go", "the run starts") }
-    for end in ends { Net.shutdown(end) }
+    (client, server) = join_run(port, key)
+    Net.shutdown(client)
+    Net.shutdown(server)
     control.add(if run % 10 == 0 { "{verdict}\n" } else { "skip\n" })
   }
 
