@@ -8,7 +8,7 @@ import ./harness {
   send_all, silence, start_run, usual_request, with_relay,
 }
 
-test "a caller needs the key, and a free place" with scenarios {
+test "a caller needs the key, and nobody else waiting on its side" with scenarios {
   with_relay(() => {
     (_control, key) = open_hunt("hunt")
     expect listen_to(dial("client guess"), 1s) == error_reply("no such hunt")
@@ -50,7 +50,7 @@ test "callers who dial at once are paired within their own hunts" with scenarios
   })
 }
 
-test "of the servers who dial at once, one gets the place" with scenarios {
+test "of the servers who dial at once, just one may wait" with scenarios {
   with_relay(() => {
     (_control, key) = open_hunt("hunt")
     servers = simulate(only: [], () => tasks.map_index(3, _ => {
@@ -81,7 +81,7 @@ fn with_each_wait(scene: fn(Str)) {
   })
 }
 
-test "a caller that hangs up while it waits gives up its place" with scenarios {
+test "a caller that hangs up while it waits makes way for another" with scenarios {
   with_each_wait(greeting => {
     first = dial(greeting)
     Net.shutdown(first)
@@ -90,7 +90,7 @@ test "a caller that hangs up while it waits gives up its place" with scenarios {
   })
 }
 
-test "a caller that hangs up and dials again at once gets its place back" with scenarios {
+test "a caller that hangs up and dials again at once may wait again" with scenarios {
   hang_ups = each(1, 2)
   with_each_wait(greeting => {
     heard = simulate(only: [], () => {
@@ -119,7 +119,7 @@ test "a server that greeted and closed gives way to a new one, and one that stay
   })
 }
 
-test "a client that sent its line and half-closed keeps its place" with scenarios {
+test "a client that sent its request and half-closed still gets the run" with scenarios {
   with_relay(() => {
     (_control, key) = open_hunt("hunt")
     client = dial("client {key}\nGET 1234\r")
@@ -160,7 +160,8 @@ test "a client's retry is refused, and doesn't become the next run" with scenari
 // When a stray client dials in.
 type Timing = before_start | while_carrying | after_streams | after_report
 
-test "a stray client never gets a later run, and one that waits for its line does" with scenarios {
+test "a stray client never gets a later run, and one that waits for its run line does"
+    with scenarios {
   timing = each(Timing.all)
   habit = each(Habit.all)
   with_relay(() => {

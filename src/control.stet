@@ -8,7 +8,7 @@ import ./lobby { Host, Order }
 import ./plan { Action, Cut, Plan, uncut }
 import ./planner { Menu }
 import ./search { Finding, Repeats, is_true_of }
-import ./survey { Spot }
+import ./survey { Place }
 import ./sweep { Coverage, Ledger, Sweep }
 
 const max_report_size = 64
@@ -40,8 +40,8 @@ type Session {
   skips_in_a_row: Int = 0,
 }
 
-spec fn was_cut(ledger: Ledger, spot: Spot, action: Action) -> Bool {
-  ledger.cuts.has(Cut { sender: spot.sender, offset: spot.offset, action })
+spec fn was_cut(ledger: Ledger, place: Place, action: Action) -> Bool {
+  ledger.cuts.has(Cut { sender: place.sender, offset: place.offset, action })
 }
 
 pub fn serve(edit connection: listener.Connection, job: Job) {
@@ -109,12 +109,12 @@ fn Session.hunt(edit self, edit connection: listener.Connection, menu: Menu, rep
 
   if verdict is :failed { return @send_finding(edit connection, :broken(uncut()), []) }
 
-  spots = @host.found().spots
-  plans = planner.make_plans(menu, spots)
+  places = @host.found().places
+  plans = planner.make_plans(menu, places)
   finding = @explore(edit connection, edit log, plans, repeats)
   is_partial =
     finding is :clean and not plans.is_empty() and plans.all(plan => log.count(plan, :passed) == 0)
-  @send_finding(edit connection, if is_partial { :partial } else { finding }, spots)
+  @send_finding(edit connection, if is_partial { :partial } else { finding }, places)
 }
 
 fn Session.sweep(edit self, edit connection: listener.Connection, sweep: Sweep, repeats: Repeats) {
@@ -131,22 +131,22 @@ fn Session.sweep(edit self, edit connection: listener.Connection, sweep: Sweep, 
 
   // It's only clean if no place was left out, and each was cut in a run that passed. If all were,
   // it isn't partial.
-  claim before Session.send_finding(session, _, finding, spots) {
+  claim before Session.send_finding(session, _, finding, places) {
     if finding is :clean | :partial {
-      any Host.found(_) returned found { found.spots == spots and found.omitted == 0 }
-        and not spots.is_empty()
+      any Host.found(_) returned found { found.places == places and found.omitted == 0 }
+        and not places.is_empty()
         and (finding is :clean)
-          == every spot in spots { was_cut(session.ledger, spot, sweep.action) }
+          == every place in places { was_cut(session.ledger, place, sweep.action) }
     }
   }
 
   // A side's line counts all its places, and misses just those that no run which passed has cut.
   claim before Session.send_coverage(session, _, coverage) {
     any Host.found(_) returned found {
-      coverage.chosen == found.spots.count(spot => spot.sender == coverage.side)
-        and every spot in found.spots {
-          coverage.missed.has(spot)
-            == (spot.sender == coverage.side and not was_cut(session.ledger, spot, sweep.action))
+      coverage.chosen == found.places.count(place => place.sender == coverage.side)
+        and every place in found.places {
+          coverage.missed.has(place)
+            == (place.sender == coverage.side and not was_cut(session.ledger, place, sweep.action))
         }
     }
   }
@@ -163,12 +163,12 @@ fn Session.sweep(edit self, edit connection: listener.Connection, sweep: Sweep, 
   if found.count() == 0 { fail Misstep.no_places }
   if found.count() > survey.max_chosen { fail Misstep.too_many_places(found.count()) }
 
-  spots = found.spots
-  finding = @explore(edit connection, edit log, sweep.make_plans(spots), repeats)
-  is_partial = finding is :clean and not spots.all(spot => sweep.is_covered(spot, @ledger))
-  @send_finding(edit connection, if is_partial { :partial } else { finding }, spots)
+  places = found.places
+  finding = @explore(edit connection, edit log, sweep.make_plans(places), repeats)
+  is_partial = finding is :clean and not places.all(place => sweep.is_covered(place, @ledger))
+  @send_finding(edit connection, if is_partial { :partial } else { finding }, places)
   for side in sweep.choice.sides() {
-    @send_coverage(edit connection, sweep.coverage(side, spots, @ledger))
+    @send_coverage(edit connection, sweep.coverage(side, places, @ledger))
   }
 }
 
@@ -211,12 +211,12 @@ fn Session.replay(edit self, edit connection: listener.Connection, recipe: Plan,
   @send_finding(edit connection, finding, [])
 }
 
-// A reliable recipe is followed by a note on each cut that's at one of `spots`.
+// A reliable recipe is followed by a note on each cut that's at one of `places`.
 fn Session.send_finding(
   self,
   edit connection: listener.Connection,
   finding: Finding,
-  spots: [Spot],
+  places: [Place],
 ) {
   claim before listener.Connection.send(_, line) {
     listener.Connection.send called or line == "{finding.line()}\n"
@@ -225,9 +225,9 @@ fn Session.send_finding(
   connection.send("{finding.line()}\n")
   :reliable(recipe) = finding else return
   for cut in recipe.cuts {
-    if spots.first_where(spot => spot.sender == cut.sender and spot.offset == cut.offset)
-        is some(spot) {
-      connection.send("note {cut.recipe()} is {spot.kind.description}\n")
+    if places.first_where(place => place.sender == cut.sender and place.offset == cut.offset)
+        is some(place) {
+      connection.send("note {cut.recipe()} is {place.kind.description}\n")
     }
   }
 }

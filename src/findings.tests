@@ -220,7 +220,7 @@ test "a hunt's seed chooses its sample of places, and its plans" with scenarios 
   var client = Survey(:client, :sample(seed)), server = Survey(:server, :sample(seed))
   client.observe(request)
   server.observe("ok")
-  plans = planner.make_plans(Menu { tries: 6, seed }, client.found().spots + server.found().spots)
+  plans = planner.make_plans(Menu { tries: 6, seed }, client.found().places + server.found().places)
   with_relay(() => {
     transcript = play_ends("hunt tries=6 seed={seed}", run => {
       trade(run, request, "ok")

@@ -5,7 +5,7 @@
 import net
 import tasks
 import server/listener
-import ./line { Caller }
+import ./waitlist { Caller }
 import ./lobby { Assignment, Guest, Refusal, Results }
 import ./plan { Side }
 import ./pump
@@ -24,7 +24,7 @@ pub fn serve(edit connection: listener.Connection, id: Int, side: Side, key: Str
   visit(edit connection, id, side, key) catch Refusal(refusal) {
     connection.send(match refusal {
       :no_such_hunt => "error no such hunt\n"
-      :place_taken => "error a {side.name} is already waiting\n"
+      :already_waiting => "error a {side.name} is already waiting\n"
       :run_under_way => "error a run is under way\n"
     })
   }
@@ -77,7 +77,7 @@ fn wait_for_run(edit connection: listener.Connection, guest: Guest) -> Assignmen
   while not listener.is_draining() {
     standing = match guest.status() {
       :waiting(now) => now
-      :passed_over => fail Refusal.place_taken
+      :passed_over => fail Refusal.already_waiting
       :in_run(assignment) => return assignment
       :released => return none
     }
@@ -89,7 +89,7 @@ fn wait_for_run(edit connection: listener.Connection, guest: Guest) -> Assignmen
       :dropped => return none
       :blocked => {
         left = give_up_at - Clock.monotonic()
-        if left <= 0s { fail Refusal.place_taken }
+        if left <= 0s { fail Refusal.already_waiting }
         left
       }
     }
@@ -97,7 +97,7 @@ fn wait_for_run(edit connection: listener.Connection, guest: Guest) -> Assignmen
     match connection.wait_for(guest.changes(), timeout, () => not guest.is_standing(standing)) {
       :peer_closed =>
         guest.note_close(if connection.buffered_size() > 0 { :finished } else { :gone })
-      :timed_out => if standing is :asked(turn) { guest.note_look(turn) }
+      :timed_out => if standing is :asked(round) { guest.note_look(round) }
       :condition_met => {}
     }
   }

@@ -5,7 +5,7 @@
 import codec
 import shared_state { SharedState, Table, Tx, Visitor }
 import tasks
-import ./line { Caller, Presence, Standing, Waiter, is_fit }
+import ./waitlist { Caller, Presence, Standing, Waiter, is_fit }
 import ./plan { Cut, Plan, Side }
 import ./pump { MadeCut }
 import ./survey { Aim, Found, Survey }
@@ -29,7 +29,7 @@ pub type Lobby {
 type Hunt {
   clients: List<Waiter> = [],
   servers: List<Waiter> = [],
-  turn: Int = 0,
+  round: Int = 0,
   stage: Stage = :between_runs,
 }
   // No client waits from the start of one run until the next is announced, so none is carried over.
@@ -44,7 +44,7 @@ pub data Order { plan: Plan, aim: Aim? = none }
 pub data Results { found: Found = Found {}, made: List<MadeCut> = [] }
 
 fn Results.add(edit self, other: Results) {
-  @found.spots.extend(other.found.spots)
+  @found.places.extend(other.found.places)
   @found.omitted += other.found.omitted
   @made.extend(other.made)
 }
@@ -67,7 +67,7 @@ type Run {
   passed_over: List<Waiter> = [],  // the clients that were waiting behind this one
 }
 
-pub type Refusal = no_such_hunt | place_taken | run_under_way
+pub type Refusal = no_such_hunt | already_waiting | run_under_way
 
 // A guest is released once its run has no more need of it, or its run or hunt is over.
 pub type Status = waiting(Standing) | passed_over | in_run(Assignment) | released
@@ -95,15 +95,15 @@ fn Run.needs(self, side: Side) -> Bool {
 
 fn Hunt.is_paired(self) -> Bool {
   claim if result {
-    is_fit(@clients, @servers, @turn) and is_fit(@servers, @clients, @turn)
+    is_fit(@clients, @servers, @round) and is_fit(@servers, @clients, @round)
   }
 
-  line.is_ready(@clients, @servers, @turn) and line.is_ready(@servers, @clients, @turn)
+  waitlist.is_ready(@clients, @servers, @round) and waitlist.is_ready(@servers, @clients, @round)
 }
 
 fn Hunt.start_if_ready(edit self) {
-  // A run starts as soon as it's announced and both callers are ready. It takes them out of their
-  // lines, so that neither can be in a second run.
+  // A run starts as soon as it's announced and both callers are ready. It takes them off their
+  // waitlists, so that neither can be in a second run.
   claim if old @stage is :announced(order) and (old self).is_paired() {
     @stage is :started(run)
       and run.order == order
@@ -136,11 +136,11 @@ fn Hunt.join(edit self, side: Side, caller: Caller) {
   claim if fails { identical(self, old self) }
 
   // A run that's under way never gains a newcomer, and none starts until everyone has looked again.
-  claim if succeeds { identical(@stage, old @stage) and @turn > old @turn }
+  claim if succeeds { identical(@stage, old @stage) and @round > old @round }
 
-  // The newcomer goes to the back of its own side's line, and takes nobody's place.
+  // The newcomer goes to the back of its own side's waitlist, and displaces nobody.
   claim if succeeds {
-    newcomer = [Waiter { caller, joined: @turn }]
+    newcomer = [Waiter { caller, joined: @round }]
     if side is :client {
       @clients == old @clients + newcomer and @servers == old @servers
     } else {
@@ -149,15 +149,15 @@ fn Hunt.join(edit self, side: Side, caller: Caller) {
   }
 
   if side is :client and @stage is :started(_) { fail Refusal.run_under_way }
-  @turn += 1
+  @round += 1
   edit waiters = if side is :client { @clients } else { @servers }
-  waiters.push(Waiter { caller, joined: @turn })
+  waiters.push(Waiter { caller, joined: @round })
 }
 
 // Records what a waiting caller's task has seen.
 fn Hunt.note(edit self, id: Int, change: fn(edit Waiter)) {
-  if line.find(@clients, id) is some(at) { change(edit @clients[at]) }
-  if line.find(@servers, id) is some(at) { change(edit @servers[at]) }
+  if waitlist.find(@clients, id) is some(at) { change(edit @clients[at]) }
+  if waitlist.find(@servers, id) is some(at) { change(edit @servers[at]) }
   @start_if_ready()
 }
 
@@ -199,15 +199,15 @@ fn Hunt.finish_sending(edit self, id: Int, results: Results) {
 }
 
 fn Hunt.leave(edit self, id: Int) {
-  claim spares_others(old self, self, id) and @turn > old @turn
+  claim spares_others(old self, self, id) and @round > old @round
 
-  // It gives up its own place, and nobody else's.
+  // It's taken off its waitlist, and nobody else is.
   claim @clients == (old @clients).filter(waiter => waiter.caller.id != id)
   claim @servers == (old @servers).filter(waiter => waiter.caller.id != id)
 
   @clients.retain(waiter => waiter.caller.id != id)
   @servers.retain(waiter => waiter.caller.id != id)
-  @turn += 1
+  @round += 1
   @finish_sending(id, Results {})
 }
 
@@ -244,16 +244,16 @@ fn Hunt.status(self, id: Int) -> Status {
         or (id == run.server.id and assignment.receiver == run.client))
   }
 
-  if line.find(@clients, id) is some(at) {
-    return :waiting(line.standing(@clients, at, @servers, @turn))
+  if waitlist.find(@clients, id) is some(at) {
+    return :waiting(waitlist.standing(@clients, at, @servers, @round))
   }
 
-  if line.find(@servers, id) is some(at) {
-    return :waiting(line.standing(@servers, at, @clients, @turn))
+  if waitlist.find(@servers, id) is some(at) {
+    return :waiting(waitlist.standing(@servers, at, @clients, @round))
   }
 
   :started(run) = @stage else return :released
-  if line.find(run.passed_over, id) is not none { return :passed_over }
+  if waitlist.find(run.passed_over, id) is not none { return :passed_over }
   if id == run.client.id and run.needs(:client) { return :in_run(run.assignment(:client)) }
   if id == run.server.id and run.needs(:server) { return :in_run(run.assignment(:server)) }
   :released
@@ -344,11 +344,11 @@ pub fn Host.end_run(self, grace: Duration) {
   @wait_for_quiet(forever)
 }
 
-// Returns what the last run's survey found, with the client's spots first, whichever side ended
+// Returns what the last run's survey found, with the client's places first, whichever side ended
 // first.
 pub fn Host.found(self) -> Found {
   found = shared_state.read(Hunts, lobby => lobby.hunts.at(@key).results().found)
-  Found { ..found, spots: found.spots.sorted_by(spot => Int(spot.sender)) }
+  Found { ..found, places: found.places.sorted_by(place => Int(place.sender)) }
 }
 
 // Returns the cuts that the last run had made by `time`. The run has to have ended.
@@ -361,7 +361,7 @@ fn Host.wait_for_quiet(self, timeout: Duration) {
     .wait_until(timeout, () => shared_state.read(Hunts, lobby => lobby.hunts.at(@key).is_quiet()))
 }
 
-// A test client's or test server's place in a hunt, which is given up when this is dropped.
+// A test client's or test server's hold on a hunt, which is given up when this is dropped.
 pub unique type Guest { key: Text, id: Int } cleanup leave(key, id)
 
 pub fn join(key: Str, side: Side, caller: Caller) -> Guest fails Refusal {
@@ -394,9 +394,9 @@ pub fn Guest.note_close(self, presence: Presence) {
   @note(waiter => { waiter.presence = presence })
 }
 
-// The guest has looked at its connection since `turn` began, and has noted any close.
-pub fn Guest.note_look(self, turn: Int) {
-  @note(waiter => { waiter.looked = turn })
+// The guest has looked at its connection since `round` began, and has noted any close.
+pub fn Guest.note_look(self, round: Int) {
+  @note(waiter => { waiter.looked = round })
 }
 
 fn Guest.note(self, change: pure fn(edit Waiter)) {

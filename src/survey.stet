@@ -19,7 +19,7 @@ pub table Kind | weight: Int | is_awkward: Bool | description: Str {
   plain        | 1           | false            | "between ordinary bytes"
 }
 
-pub data Spot { sender: Side, offset: Size, kind: Kind }
+pub data Place { sender: Side, offset: Size, kind: Kind }
 
 fn kind_between(before: u8, after: u8) -> Kind {
   if before >= 0x80 and after is 0x80..=0xbf { return :character }
@@ -53,22 +53,22 @@ fn Choice.span(self, sender: Side) -> Span? {
 // Returns the sides that aren't off, the client first.
 pub fn Choice.sides(self) -> List<Side> { Side.all.filter(side => @span(side) is not none) }
 
-fn Choice.has(self, spot: Spot) -> Bool {
-  span = @span(spot.sender) else return false
-  span.from <= spot.offset <= span.to and (spot.kind.is_awkward or not @only_awkward)
+fn Choice.has(self, place: Place) -> Bool {
+  span = @span(place.sender) else return false
+  span.from <= place.offset <= span.to and (place.kind.is_awkward or not @only_awkward)
 }
 
 // Which places a survey keeps.
 pub type Aim = sample(seed: Int) | chosen(Choice)
 
 // `omitted` counts the chosen places that there was no room for.
-pub data Found { spots: List<Spot> = [], omitted: Size = 0 }
-  where omitted == 0 or spots.size >= max_chosen
+pub data Found { places: List<Place> = [], omitted: Size = 0 }
+  where omitted == 0 or places.size >= max_chosen
 
-pub fn Found.count(self) -> Int { @spots.size + @omitted }
+pub fn Found.count(self) -> Int { @places.size + @omitted }
 
-fn Found.add(edit self, spot: Spot) {
-  if @spots.size < max_chosen { @spots.push(spot) } else { @omitted += 1 }
+fn Found.add(edit self, place: Place) {
+  if @places.size < max_chosen { @places.push(place) } else { @omitted += 1 }
 }
 
 type Sample { offsets: List<Size> = [], seen: Size = 0 }
@@ -83,10 +83,10 @@ fn Sample.offer(edit self, offset: Size, edit rng: random.Rng) {
 type Stream { sender: Side, size: Size = 0, last_byte: u8? = none }
 
 // Visits the place before each of the stream's next bytes, apart from its very first.
-fn Stream.scan(edit self, bytes: [u8], visit: fn(Spot)) {
+fn Stream.scan(edit self, bytes: [u8], visit: fn(Place)) {
   for byte in bytes {
     if @last_byte is some(before) {
-      visit(Spot { sender: @sender, offset: @size, kind: kinds[Int(before) * 256 + byte] })
+      visit(Place { sender: @sender, offset: @size, kind: kinds[Int(before) * 256 + byte] })
     }
 
     @last_byte = byte
@@ -112,29 +112,32 @@ pub fn Survey.new(sender: Side, aim: Aim) -> Survey {
 pub fn Survey.observe(edit self, bytes: [u8]) {
   match edit @keeper {
     :sampling(rng, samples) =>
-      @stream.scan(bytes, spot => samples[Int(spot.kind)].offer(spot.offset, edit rng))
-    :choosing(choice, found) => @stream.scan(bytes, spot => if choice.has(spot) { found.add(spot) })
+      @stream.scan(bytes, place => samples[Int(place.kind)].offer(place.offset, edit rng))
+    :choosing(choice, found) =>
+      @stream.scan(bytes, place => if choice.has(place) { found.add(place) })
   }
 }
 
-// The spots are in the stream's order.
+// The places are in the stream's order.
 pub fn Survey.found(self) -> Found {
   match @keeper {
-    :sampling(_, samples) => Found { spots: @stream.sampled_spots(samples) }
+    :sampling(_, samples) => Found { places: @stream.sampled_places(samples) }
     :choosing(_, found) => found
   }
 }
 
 // Returns the sampled places and both ends of the stream, in order.
-fn Stream.sampled_spots(self, samples: [Sample]) -> List<Spot> {
-  var spots: List<Spot> = [Spot { sender: @sender, offset: 0, kind: :edge }]
+fn Stream.sampled_places(self, samples: [Sample]) -> List<Place> {
+  var places: List<Place> = [Place { sender: @sender, offset: 0, kind: :edge }]
   if @size > 0 {
-    spots.push(Spot { sender: @sender, offset: @size, kind: :edge })
+    places.push(Place { sender: @sender, offset: @size, kind: :edge })
   }
 
   for kind in Kind.all {
-    for offset in samples[Int(kind)].offsets { spots.push(Spot { sender: @sender, offset, kind }) }
+    for offset in samples[Int(kind)].offsets {
+      places.push(Place { sender: @sender, offset, kind })
+    }
   }
 
-  spots.sorted_by(spot => spot.offset)
+  places.sorted_by(place => place.offset)
 }

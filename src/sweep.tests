@@ -1,33 +1,33 @@
 // Returns every place in a request and a response that have so many.
-fn places(client: Size, server: Size) -> List<Spot> {
-  List.filled_by(client, at => Spot { sender: :client, offset: at + 1, kind: :plain })
-    + List.filled_by(server, at => Spot { sender: :server, offset: at + 1, kind: :plain })
+fn every_place(client: Size, server: Size) -> List<Place> {
+  List.filled_by(client, at => Place { sender: :client, offset: at + 1, kind: :plain })
+    + List.filled_by(server, at => Place { sender: :server, offset: at + 1, kind: :plain })
 }
 
-fn recipes(sweep: Sweep, spots: [Spot]) -> List<Text> {
-  sweep.make_plans(spots).map(tried => tried.recipe())
+fn recipes(sweep: Sweep, places: [Place]) -> List<Text> {
+  sweep.make_plans(places).map(tried => tried.recipe())
 }
 
-expect recipes(Sweep { batch: 2 }, places(3, 2))
+expect recipes(Sweep { batch: 2 }, every_place(3, 2))
   == ["client:1:20ms server:1:20ms", "client:2:20ms server:2:20ms", "client:3:20ms"]
 
-expect recipes(Sweep { action: :close }, places(1, 1)) == ["client:1:close", "server:1:close"]
+expect recipes(Sweep { action: :close }, every_place(1, 1)) == ["client:1:close", "server:1:close"]
 
 test "the Nth of R plans has the Nth place and every Rth after it" (
   sweep: Sweep,
   client: u8,
   server: u8,
 ) {
-  spots = places(client, server)
+  places = every_place(client, server)
   batch = if sweep.action is :close { 1 } else { sweep.batch }
-  plans = sweep.make_plans(spots)
-  expect (plans.size - 1) * batch < spots.size <= plans.size * batch
+  plans = sweep.make_plans(places)
+  expect (plans.size - 1) * batch < places.size <= plans.size * batch
   for first, tried in plans {
     var expected = List<Cut>()
-    for at in first..spots.size by plans.size {
+    for at in first..places.size by plans.size {
       expected.push(Cut {
-        sender: spots[at].sender,
-        offset: spots[at].offset,
+        sender: places[at].sender,
+        offset: places[at].offset,
         action: sweep.action,
       })
     }
@@ -41,7 +41,7 @@ test "the Nth of R plans has the Nth place and every Rth after it" (
 fn line_after(side: Side, passed_cuts: Str) -> Text {
   var ledger = Ledger()
   ledger.add(passed_cuts.words().map(word => plan.parse_cut(word) else panic("bad cut {word}")))
-  Sweep {}.coverage(side, places(8, 0), ledger).line()
+  Sweep {}.coverage(side, every_place(8, 0), ledger).line()
 }
 
 expect line_after(:client, "") == "covered client 0/8 missed 1 2 3 4 5"

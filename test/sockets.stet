@@ -188,7 +188,7 @@ fn redial(port: net.Port) {
     for _ in 0..2 { Net.close(dial(port, "server {run.key}")) }
     server = dial(port, "server {run.key}")
     _ = tasks.sleep(500ms)
-    check(Net.peek(server) is :quiet, "a server that hung up has given up its place")
+    check(Net.peek(server) is :quiet, "a server that hung up has made way for another")
   })
 }
 

@@ -1,78 +1,0 @@
-// The callers of one side who are waiting for a run, and which of them gets it.
-//
-// Only a caller's own task can see whether it has closed. So each time that anyone comes or goes, a
-// new turn begins, and the first of each line has to look at its connection again.
-import net
-
-// Ids are in the order that the connections were accepted.
-pub data Caller { id: Int, socket: net.ConnId }
-
-// A caller that closes or half-closes has `finished` if it sent any bytes, and is `gone` if not.
-pub type Presence = open | finished | gone
-
-// `joined` and `looked` are turns.
-pub data Waiter { caller: Caller, joined: Int, looked: Int? = none, presence: Presence = :open }
-
-pub type Standing =
-  | asked(turn: Int)  // It's first, and has to look at its connection.
-  | ready             // It's first, and can have the run.
-  | replaced          // It has finished, and there's a newcomer.
-  | dropped           // It has gone.
-  | queued            // It's behind one that may have closed.
-  | blocked           // It's behind one that's still there.
-
-// The relay may read two first lines in another order than they were sent in, so their connections
-// have to agree.
-fn Waiter.dialed_after(self, other: Waiter) -> Bool {
-  @joined > other.joined and @caller.id > other.caller.id
-}
-
-// A run never goes to a caller on the strength of an old look, or to one that has closed while a
-// newcomer waits. One that has gone only gets it if the other side was there first.
-pub spec fn is_fit(line: [Waiter], others: [Waiter], turn: Int) -> Bool {
-  not line.is_empty() and line[0].looked == turn and match line[0].presence {
-    :open => true
-    :finished => line.size == 1
-    :gone => line.size == 1 and not others.is_empty() and others[0].joined < line[0].joined
-  }
-}
-
-// `others` is the other side's line.
-pub fn standing(line: [Waiter], at: Size, others: [Waiter], turn: Int) -> Standing {
-  require at < line.size
-
-  claim if result is :ready { at == 0 and is_fit(line, others, turn) }
-
-  // A caller that's still open keeps its place, and so does a finished one with no newcomer.
-  claim if at == 0
-      and (line[0].presence is :open or (line[0].presence is :finished and line.size == 1)) {
-    result == if line[0].looked == turn { Standing.ready } else { :asked(turn) }
-  }
-
-  // Nobody is refused for the sake of a caller that's known to have closed.
-  claim if result is :blocked { at > 0 and line[0].presence is :open }
-
-  // One that has closed gives way wherever it is, so that those can't pile up in the line.
-  claim if line[at].presence is not :open and at < line.size - 1 { result is :replaced | :dropped }
-
-  has_newcomer = at < line.size - 1
-  if has_newcomer and line[at].presence is :finished { return :replaced }
-  if has_newcomer and line[at].presence is :gone { return :dropped }
-
-  first = line[0]
-  if at > 0 {
-    is_there =
-      first.presence is :open and first.looked is some(looked) and looked >= line[at].joined
-    return if is_there { :blocked } else { :queued }
-  }
-
-  is_awaited = others.first() is some(other) and first.dialed_after(other)
-  if first.presence is :gone and not is_awaited { return :dropped }
-  if first.looked == turn { :ready } else { :asked(turn) }
-}
-
-pub fn is_ready(line: [Waiter], others: [Waiter], turn: Int) -> Bool {
-  not line.is_empty() and standing(line, 0, others, turn) is :ready
-}
-
-pub fn find(line: [Waiter], id: Int) -> Size? { line.find_where(waiter => waiter.caller.id == id) }

@@ -1,0 +1,83 @@
+// The callers of one side who are waiting for a run, and which of them gets it.
+//
+// Only a caller's own task can see whether it has closed. So each time that anyone comes or goes, a
+// new round begins, and the first on each waitlist has to look at its connection again.
+import net
+
+// Ids are in the order that the connections were accepted.
+pub data Caller { id: Int, socket: net.ConnId }
+
+// A caller that closes or half-closes has `finished` if it sent any bytes, and is `gone` if not.
+pub type Presence = open | finished | gone
+
+// `joined` and `looked` are rounds.
+pub data Waiter { caller: Caller, joined: Int, looked: Int? = none, presence: Presence = :open }
+
+pub type Standing =
+  | asked(round: Int)  // It's first, and has to look at its connection.
+  | ready              // It's first, and can have the run.
+  | replaced           // It has finished, and there's a newcomer.
+  | dropped            // It has gone.
+  | queued             // It's behind one that may have closed.
+  | blocked            // It's behind one that's still there.
+
+// The relay may read two first lines in another order than they were sent in, so their connections
+// have to agree.
+fn Waiter.dialed_after(self, other: Waiter) -> Bool {
+  @joined > other.joined and @caller.id > other.caller.id
+}
+
+// A run never goes to a caller on the strength of an old look, or to one that has closed while a
+// newcomer waits. One that has gone only gets it if the other side was there first.
+pub spec fn is_fit(waiters: [Waiter], others: [Waiter], round: Int) -> Bool {
+  not waiters.is_empty() and waiters[0].looked == round and match waiters[0].presence {
+    :open => true
+    :finished => waiters.size == 1
+    :gone => waiters.size == 1 and not others.is_empty() and others[0].joined < waiters[0].joined
+  }
+}
+
+// `others` is the other side's waitlist.
+pub fn standing(waiters: [Waiter], at: Size, others: [Waiter], round: Int) -> Standing {
+  require at < waiters.size
+
+  claim if result is :ready { at == 0 and is_fit(waiters, others, round) }
+
+  // A caller that's still open stays first, and so does a finished one with no newcomer.
+  claim if at == 0
+      and (waiters[0].presence is :open
+        or (waiters[0].presence is :finished and waiters.size == 1)) {
+    result == if waiters[0].looked == round { Standing.ready } else { :asked(round) }
+  }
+
+  // Nobody is refused for the sake of a caller that's known to have closed.
+  claim if result is :blocked { at > 0 and waiters[0].presence is :open }
+
+  // One that has closed gives way wherever it is, so that those can't pile up on the waitlist.
+  claim if waiters[at].presence is not :open and at < waiters.size - 1 {
+    result is :replaced | :dropped
+  }
+
+  has_newcomer = at < waiters.size - 1
+  if has_newcomer and waiters[at].presence is :finished { return :replaced }
+  if has_newcomer and waiters[at].presence is :gone { return :dropped }
+
+  first = waiters[0]
+  if at > 0 {
+    is_there =
+      first.presence is :open and first.looked is some(looked) and looked >= waiters[at].joined
+    return if is_there { :blocked } else { :queued }
+  }
+
+  is_awaited = others.first() is some(other) and first.dialed_after(other)
+  if first.presence is :gone and not is_awaited { return :dropped }
+  if first.looked == round { :ready } else { :asked(round) }
+}
+
+pub fn is_ready(waiters: [Waiter], others: [Waiter], round: Int) -> Bool {
+  not waiters.is_empty() and standing(waiters, 0, others, round) is :ready
+}
+
+pub fn find(waiters: [Waiter], id: Int) -> Size? {
+  waiters.find_where(waiter => waiter.caller.id == id)
+}
