@@ -5,7 +5,7 @@
 import codec
 import shared_state { SharedState, Table, Tx, Visitor }
 import tasks
-import ./waitlist { Caller, Presence, Standing, Waiter, is_fit }
+import ./waitlist { Caller, Presence, Standing, Waiter, Waitlists }
 import ./plan { Cut, Plan, Side }
 import ./pump { MadeCut }
 import ./survey { Aim, Found, Survey }
@@ -25,15 +25,10 @@ pub type Lobby {
   connections: Int = 0,  // how many have been accepted
 }
 
-// `clients` and `servers` are waiting for a run, which a server may do while the last one goes on.
-type Hunt {
-  clients: List<Waiter> = [],
-  servers: List<Waiter> = [],
-  round: Int = 0,
-  stage: Stage = :between_runs,
-}
+// A server may wait for the next run while the last one goes on.
+type Hunt { waiting: Waitlists = Waitlists(), stage: Stage = :between_runs }
   // No client waits from the start of one run until the next is announced, so none is carried over.
-  claim if @stage is :started(_) { @clients.is_empty() }
+  claim if @stage is :started(_) { @waiting.on(:client).is_empty() }
 
 type Stage = between_runs | announced(Order) | started(Run)
 
@@ -82,8 +77,12 @@ fn Lobby.visit_tables(edit self, edit visitor: Visitor) {
 
 pub fn new() -> SharedState<Lobby> { shared_state.new(Lobby {}, Lobby.visit_tables) }
 
+fn Run.caller_on(self, side: Side) -> Caller {
+  if side is :client { @client } else { @server }
+}
+
 fn Run.assignment(self, sender: Side) -> Assignment {
-  receiver = if sender is :client { @server } else { @client }
+  receiver = @caller_on(sender.other())
   Assignment { receiver, plan: @order.plan, survey: @order.aim.map(aim => Survey(sender, aim)) }
 }
 
@@ -93,34 +92,26 @@ fn Run.needs(self, side: Side) -> Bool {
   not @is_stopped and (not @sending.is_empty() or @order.plan.closes(side))
 }
 
-fn Hunt.is_paired(self) -> Bool {
-  claim if result {
-    is_fit(@clients, @servers, @round) and is_fit(@servers, @clients, @round)
-  }
-
-  waitlist.is_ready(@clients, @servers, @round) and waitlist.is_ready(@servers, @clients, @round)
-}
-
 fn Hunt.start_if_ready(edit self) {
   // A run starts as soon as it's announced and both callers are ready. It takes them off their
   // waitlists, so that neither can be in a second run.
-  claim if old @stage is :announced(order) and (old self).is_paired() {
+  claim if old @stage is :announced(order) and (old @waiting).is_paired() {
     @stage is :started(run)
       and run.order == order
-      and run.client == (old @clients)[0].caller
-      and run.server == (old @servers)[0].caller
+      and run.client == (old @waiting).on(:client)[0].caller
+      and run.server == (old @waiting).on(:server)[0].caller
       and made_cuts(self).is_empty()
       and is_sending(self, run.client.id)
       and is_sending(self, run.server.id)
-      and run.passed_over == (old @clients)[1..]
-      and @servers == (old @servers)[1..]
+      and run.passed_over == (old @waiting).on(:client)[1..]
+      and @waiting.on(:server) == (old @waiting).on(:server)[1..]
   } else {
     identical(self, old self)
   }
 
-  if @stage is :announced(order) and @is_paired() {
-    (client, server) = (@clients.remove(0).caller, @servers.remove(0).caller)
-    passed_over = replace(edit @clients, [])
+  if @stage is :announced(order) and @waiting.is_paired() {
+    (client, server) = (@waiting.take_first(:client), @waiting.take_first(:server))
+    passed_over = @waiting.take_all(:client)
     @stage = :started(Run { order, client, server, sending: [client.id, server.id], passed_over })
   }
 }
@@ -136,28 +127,26 @@ fn Hunt.join(edit self, side: Side, caller: Caller) {
   claim if fails { identical(self, old self) }
 
   // A run that's under way never gains a newcomer, and none starts until everyone has looked again.
-  claim if succeeds { identical(@stage, old @stage) and @round > old @round }
+  claim if succeeds {
+    identical(@stage, old @stage) and @waiting.round > old @waiting.round
+  }
 
   // The newcomer goes to the back of its own side's waitlist, and displaces nobody.
-  claim if succeeds {
-    newcomer = [Waiter { caller, joined: @round }]
-    if side is :client {
-      @clients == old @clients + newcomer and @servers == old @servers
-    } else {
-      @servers == old @servers + newcomer and @clients == old @clients
+  claim every listed: Side {
+    newcomer = Waiter { caller, joined: @waiting.round }
+    if succeeds {
+      @waiting.on(listed)
+        == (old @waiting).on(listed) + if listed == side { [newcomer] } else { [] }
     }
   }
 
   if side is :client and @stage is :started(_) { fail Refusal.run_under_way }
-  @round += 1
-  edit waiters = if side is :client { @clients } else { @servers }
-  waiters.push(Waiter { caller, joined: @round })
+  @waiting.add(side, caller)
 }
 
 // Records what a waiting caller's task has seen.
 fn Hunt.note(edit self, id: Int, change: fn(edit Waiter)) {
-  if waitlist.find(@clients, id) is some(at) { change(edit @clients[at]) }
-  if waitlist.find(@servers, id) is some(at) { change(edit @servers[at]) }
+  @waiting.update(id, change)
   @start_if_ready()
 }
 
@@ -199,15 +188,14 @@ fn Hunt.finish_sending(edit self, id: Int, results: Results) {
 }
 
 fn Hunt.leave(edit self, id: Int) {
-  claim spares_others(old self, self, id) and @round > old @round
+  claim spares_others(old self, self, id) and @waiting.round > old @waiting.round
 
   // It's taken off its waitlist, and nobody else is.
-  claim @clients == (old @clients).filter(waiter => waiter.caller.id != id)
-  claim @servers == (old @servers).filter(waiter => waiter.caller.id != id)
+  claim every side: Side {
+    @waiting.on(side) == (old @waiting).on(side).filter(waiter => waiter.caller.id != id)
+  }
 
-  @clients.retain(waiter => waiter.caller.id != id)
-  @servers.retain(waiter => waiter.caller.id != id)
-  @round += 1
+  @waiting.remove(id)
   @finish_sending(id, Results {})
 }
 
@@ -244,18 +232,13 @@ fn Hunt.status(self, id: Int) -> Status {
         or (id == run.server.id and assignment.receiver == run.client))
   }
 
-  if waitlist.find(@clients, id) is some(at) {
-    return :waiting(waitlist.standing(@clients, at, @servers, @round))
-  }
-
-  if waitlist.find(@servers, id) is some(at) {
-    return :waiting(waitlist.standing(@servers, at, @clients, @round))
-  }
-
+  if @waiting.standing_of(id) is some(standing) { return :waiting(standing) }
   :started(run) = @stage else return :released
-  if waitlist.find(run.passed_over, id) is not none { return :passed_over }
-  if id == run.client.id and run.needs(:client) { return :in_run(run.assignment(:client)) }
-  if id == run.server.id and run.needs(:server) { return :in_run(run.assignment(:server)) }
+  if run.passed_over.any(waiter => waiter.caller.id == id) { return :passed_over }
+  for side in Side.all {
+    if run.caller_on(side).id == id and run.needs(side) { return :in_run(run.assignment(side)) }
+  }
+
   :released
 }
 

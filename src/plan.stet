@@ -3,6 +3,10 @@
 // One end of a run. It also names the direction in which that end sends.
 pub type Side = client | server
 
+pub fn Side.other(self) -> Side {
+  if self is :client { :server } else { :client }
+}
+
 pub const max_pause_ms = 600_000
 pub type PauseMs = Int where 1 <= it <= max_pause_ms
 

@@ -1,8 +1,9 @@
-// The callers of one side who are waiting for a run, and which of them gets it.
+// The callers who are waiting for a run on each side, and which of them get it.
 //
 // Only a caller's own task can see whether it has closed. So each time that anyone comes or goes, a
 // new round begins, and the first on each waitlist has to look at its connection again.
 import net
+import ./plan { Side }
 
 // Ids are in the order that the connections were accepted.
 pub data Caller { id: Int, socket: net.ConnId }
@@ -29,7 +30,7 @@ fn Waiter.dialed_after(self, other: Waiter) -> Bool {
 
 // A run never goes to a caller on the strength of an old look, or to one that has closed while a
 // newcomer waits. One that has gone only gets it if the other side was there first.
-pub spec fn is_fit(waiters: [Waiter], others: [Waiter], round: Int) -> Bool {
+spec fn is_fit(waiters: [Waiter], others: [Waiter], round: Int) -> Bool {
   not waiters.is_empty() and waiters[0].looked == round and match waiters[0].presence {
     :open => true
     :finished => waiters.size == 1
@@ -38,7 +39,7 @@ pub spec fn is_fit(waiters: [Waiter], others: [Waiter], round: Int) -> Bool {
 }
 
 // `others` is the other side's waitlist.
-pub fn standing(waiters: [Waiter], at: Size, others: [Waiter], round: Int) -> Standing {
+fn standing(waiters: [Waiter], at: Size, others: [Waiter], round: Int) -> Standing {
   require at < waiters.size
 
   claim if result is :ready { at == 0 and is_fit(waiters, others, round) }
@@ -74,10 +75,63 @@ pub fn standing(waiters: [Waiter], at: Size, others: [Waiter], round: Int) -> St
   if first.looked == round { :ready } else { :asked(round) }
 }
 
-pub fn is_ready(waiters: [Waiter], others: [Waiter], round: Int) -> Bool {
-  not waiters.is_empty() and standing(waiters, 0, others, round) is :ready
+// A hunt's two waitlists.
+pub type Waitlists { by_side: [List<Waiter>; 2] = [[], []], pub readonly round: Int = 0 }
+
+pub fn Waitlists.new() -> Waitlists { Waitlists {} }
+
+pub fn Waitlists.on(self, side: Side) -> [Waiter] { @by_side[Int(side)] }
+
+pub fn Waitlists.add(edit self, side: Side, caller: Caller) {
+  @round += 1
+  @by_side[Int(side)].push(Waiter { caller, joined: @round })
 }
 
-pub fn find(waiters: [Waiter], id: Int) -> Size? {
-  waiters.find_where(waiter => waiter.caller.id == id)
+pub fn Waitlists.remove(edit self, id: Int) {
+  @round += 1
+  for edit waiters in @by_side { waiters.retain(waiter => waiter.caller.id != id) }
+}
+
+// Returns the caller's side, and its index on that side's waitlist.
+fn Waitlists.find(self, id: Int) -> (Side, Size)? {
+  for side in Side.all {
+    if @on(side).find_where(waiter => waiter.caller.id == id) is some(at) { return (side, at) }
+  }
+
+  none
+}
+
+// Does nothing if the caller isn't waiting.
+pub fn Waitlists.update(edit self, id: Int, change: fn(edit Waiter)) {
+  if @find(id) is some((side, at)) { change(edit @by_side[Int(side)][at]) }
+}
+
+fn Waitlists.standing_at(self, side: Side, at: Size) -> Standing {
+  standing(@on(side), at, @on(side.other()), @round)
+}
+
+// Returns none if the caller isn't waiting.
+pub fn Waitlists.standing_of(self, id: Int) -> Standing? {
+  (side, at) = try @find(id)
+  @standing_at(side, at)
+}
+
+fn Waitlists.is_ready(self, side: Side) -> Bool {
+  not @on(side).is_empty() and @standing_at(side, 0) is :ready
+}
+
+pub fn Waitlists.is_paired(self) -> Bool {
+  claim if result {
+    is_fit(@on(:client), @on(:server), @round) and is_fit(@on(:server), @on(:client), @round)
+  }
+
+  @is_ready(:client) and @is_ready(:server)
+}
+
+pub fn Waitlists.take_first(edit self, side: Side) -> Caller {
+  @by_side[Int(side)].remove(0).caller
+}
+
+pub fn Waitlists.take_all(edit self, side: Side) -> List<Waiter> {
+  replace(edit @by_side[Int(side)], [])
 }
