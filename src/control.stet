@@ -3,8 +3,10 @@
 import net
 import server/listener
 import ./command { Job }
+import ./host { Host }
+import ./hunt_state { Order }
 import ./journal { Entry, Journal, Verdict }
-import ./lobby { Host, Order }
+import ./lobby
 import ./plan { Action, Cut, Plan, uncut }
 import ./planner { Menu }
 import ./search { Finding, Repeats, is_true_of }
@@ -52,7 +54,7 @@ pub fn serve(edit connection: listener.Connection, job: Job) {
   claim never uses Session.send_finding except [Session.hunt, Session.sweep, Session.replay]
   claim never uses Ledger.add except [Session.run]
 
-  var session = Session { host: lobby.open_hunt() }
+  var session = Session { host: host.open_hunt() }
   connection.send("key {session.host.key}\n")
   match job {
     :hunt(menu, repeats) => session.hunt(edit connection, menu, repeats)

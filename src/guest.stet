@@ -1,157 +1,54 @@
-// Serves a test client's or test server's connection, for one run.
-//
-// Each of a run's two tasks reads its own connection and writes to the other's socket, so a socket
-// has just one writer, and the directions don't wait for each other.
-import net
+// A test client's or test server's hold on a hunt, through which it waits for a run and takes part.
 import tasks
-import server/listener
-import ./waitlist { Caller }
-import ./lobby { Assignment, Guest, Refusal, Results }
+import ./hunt_state { Assignment, Refusal, Results, Status }
+import ./lobby
 import ./plan { Side }
-import ./pump
+import ./waitlist { Caller, Presence, Standing, Waiter }
 
-// A receiver that stops reading may be the very bug that's being hunted.
-const max_write_stall = 1h
+// The caller leaves the hunt when this is dropped.
+pub unique type Guest { key: Text, id: Int } cleanup leave(key, id)
 
-// A shutdown doesn't end a guest's waits, so each looks for one this often.
-const drain_check = 500ms
-
-// A newcomer waits this long for the caller ahead of it to close, since that close may be on its
-// way.
-const hang_up_lag = 100ms
-
-pub fn serve(edit connection: listener.Connection, id: Int, side: Side, key: Str) {
-  visit(edit connection, id, side, key) catch Refusal(refusal) {
-    connection.send(match refusal {
-      :no_such_hunt => "error no such hunt\n"
-      :already_waiting => "error a {side.name} is already waiting\n"
-      :run_under_way => "error a run is under way\n"
-    })
-  }
+// Joins the hunt that has this key.
+pub fn Guest.new(key: Str, side: Side, caller: Caller) -> Guest fails Refusal {
+  lobby.admit(key, side, caller)
+  Guest { key, id: caller.id }
 }
 
-fn visit(edit connection: listener.Connection, id: Int, side: Side, key: Str) {
-  guest = lobby.join(key, side, Caller { id, socket: connection.socket })
+fn leave(key: Str, id: Int) { lobby.end_stream(id, key, hunt => hunt.leave(id)) }
 
-  // From here on the hunt decides how long the connection lasts.
-  connection.idle_timeout = forever
-  connection.evict_when_full = :never
+// This is woken whenever the guest's status may have changed.
+pub fn Guest.changes(self) -> tasks.Notify { lobby.changes_to(@key) }
 
-  // Other reasons have a goodbye message, which would be taken for part of the stream.
-  take_part(edit connection, side, guest) catch listener.EndReason(_) {
-    fail listener.EndReason.aborted
-  }
-
-  // Returning closes the socket cleanly, which could get in ahead of the other task's reset.
-  if guest.is_receiving() { fail listener.EndReason.aborted }
+pub fn Guest.status(self) -> Status {
+  lobby.read_hunt(@key, hunt => hunt.status(@id)) else :released
 }
 
-fn take_part(edit connection: listener.Connection, side: Side, guest: Guest) {
-  // Outside `relay`, it only waits and reads. It doesn't write to a socket, or close one.
-  claim never uses network except [
-    relay,
-    listener.Connection.read_some,
-    listener.Connection.wait_for,
-    listener.Connection.wait_for_input_or,
-  ]
-
-  // A guest whose own direction has ended stays for the other.
-  claim if succeeds {
-    after relay(_) returned _ { discard_input returned _ }
-  }
-
-  assignment = wait_for_run(edit connection, guest) else return
-  lobby.start_sending(assignment)
-  results =
-    tasks.cancel_when(() => relay(edit connection, side, assignment), () => wait_for_release(guest))
-  guest.finish_sending(assignment, results)
-  discard_input(edit connection, guest)
+pub fn Guest.note_close(self, presence: Presence) {
+  @note(waiter => { waiter.presence = presence })
 }
 
-// Returns none if the hunt ends first, or if the caller hangs up without having sent anything.
-fn wait_for_run(edit connection: listener.Connection, guest: Guest) -> Assignment? {
-  give_up_at = Clock.monotonic() + hang_up_lag
-
-  // A first line that came before this one may not have been read yet, and could be a newcomer's.
-  lobby.let_others_read()
-  while not listener.is_draining() {
-    standing = match guest.status() {
-      :waiting(now) => now
-      :passed_over => fail Refusal.already_waiting
-      :in_run(assignment) => return assignment
-      :released => return none
-    }
-
-    timeout = match standing {
-      :asked(_) => 0s
-      :ready | :queued => drain_check
-      :replaced => fail listener.EndReason.aborted
-      :dropped => return none
-      :blocked => {
-        left = give_up_at - Clock.monotonic()
-        if left <= 0s { fail Refusal.already_waiting }
-        left
-      }
-    }
-
-    match connection.wait_for(guest.changes(), timeout, () => not guest.is_standing(standing)) {
-      :peer_closed =>
-        guest.note_close(if connection.buffered_size() > 0 { :finished } else { :gone })
-      :timed_out => if standing is :asked(round) { guest.note_look(round) }
-      :condition_met => {}
-    }
-  }
-
-  none
+// The guest has looked at its connection since `round` began, and has noted any close.
+pub fn Guest.note_look(self, round: Int) {
+  @note(waiter => { waiter.looked = round })
 }
 
-fn relay(edit connection: listener.Connection, side: Side, assignment: Assignment) -> Results {
-  // The other end gets "go", and then this side's stream with this side's cuts.
-  claim never uses network except [say_go, pump.carry, Net.reset_on_close]
-  claim say_go.calls.size <= 1 and pump.carry.calls.size <= 1
-  claim before pump.carry(_, to, cuts, _) {
-    to == assignment.receiver.socket
-      and say_go(to) returned true
-      and cuts == assignment.plan.cuts_for(side)
-  }
-
-  claim result.made.is_empty() or pump.carry returned result.made
-
-  receiver = assignment.receiver.socket
-  Net.reset_on_close(receiver)  // Even if the relay is killed, a part mustn't pass for the whole.
-
-  var survey = assignment.survey, results = Results {}
-  tasks.idle_write_timeout(max_write_stall, () => {
-    if say_go(receiver) {
-      results.made =
-        pump.carry(edit connection, receiver, assignment.plan.cuts_for(side), edit survey)
-    }
-  })
-
-  if survey is some(done) { results.found = done.found() }
-  results
+fn Guest.note(self, change: pure fn(edit Waiter)) {
+  lobby.update_hunt(@key, hunt => hunt.note(@id, change))
 }
 
-fn say_go(socket: net.ConnId) -> Bool { Net.write(socket, "go\n") is :sent }
-
-// Keeps the socket open while the other direction needs it. What the caller still sends is dropped,
-// or it could block in a write and never read its answer.
-fn discard_input(edit connection: listener.Connection, guest: Guest) {
-  while not guest.is_released() and not listener.is_draining() {
-    woke = connection.wait_for_input_or(
-      guest.changes(),
-      drain_check,
-      () => guest.is_released(),
-    ) catch :closed {
-      return wait_for_release(guest)
-    }
-
-    if woke is :input { _ = connection.read_some(pump.max_chunk_size) }
-  }
+pub fn Guest.is_standing(self, standing: Standing) -> Bool {
+  @status() is :waiting(now) and now == standing
 }
 
-fn wait_for_release(guest: Guest) {
-  while not listener.is_draining() and not tasks.is_canceled() {
-    if guest.changes().wait_until(drain_check, () => guest.is_released()) { return }
-  }
+pub fn Guest.is_released(self) -> Bool { @status() is :released }
+
+pub fn Guest.is_receiving(self) -> Bool { lobby.is_receiving(@id) }
+
+pub fn Guest.start_sending(self, assignment: Assignment) {
+  lobby.begin_stream(assignment.receiver.id)
+}
+
+// The receiver's socket has to have been shut down or reset by now, unless it's lost.
+pub fn Guest.finish_sending(self, assignment: Assignment, results: Results) {
+  lobby.end_stream(assignment.receiver.id, @key, hunt => hunt.finish_sending(@id, results))
 }

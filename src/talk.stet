@@ -4,8 +4,8 @@ import tasks
 import server/listener
 import ./command
 import ./control
-import ./guest
 import ./lobby
+import ./visit
 
 const max_line_size = 4096
 
@@ -25,7 +25,7 @@ pub fn handle_connection(edit connection: listener.Connection) {
   parsed = command.parse(line) catch bad { return connection.send("error {bad.reason}\n") }
   match parsed {
     :control(job) => control.serve(edit connection, job)
-    :join(side, key) => guest.serve(edit connection, id, side, key)
+    :join(side, key) => visit.serve(edit connection, id, side, key)
   }
 }
 
