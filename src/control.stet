@@ -2,11 +2,11 @@
 // A sweep and a replay are served in the same way.
 import net
 import server/listener
+import ./arrival
 import ./command { Job }
 import ./host { Host }
 import ./hunt_state { Order }
 import ./journal { Entry, Journal, Verdict }
-import ./lobby
 import ./plan { Action, Cut, Plan, uncut }
 import ./planner { Menu }
 import ./search { Finding, Repeats, is_true_of }
@@ -288,7 +288,7 @@ fn Session.run(edit self, edit connection: listener.Connection, order: Order) ->
   claim before Ledger.add(_, made) { Host.cuts_made_by returned made }
 
   // A client that dialed during the last run has to be refused before this one is announced.
-  lobby.catch_up()
+  arrival.catch_up()
   if has_unread_input(edit connection) { fail Misstep.unasked }
   @host.announce_run(order)
   connection.send("run {order.plan.recipe()}\n")

@@ -8,9 +8,6 @@ import ./waitlist { Caller }
 
 const hunt_changed = tasks.Notify.new()
 
-// How many connections Linux queues for a listener, by default.
-const max_queued = 4096
-
 pub shared port Hunts = SharedState<Lobby>
 
 // Each row belongs to a connection, so the listener's limit on those bounds the tables.
@@ -18,7 +15,6 @@ pub type Lobby {
   hunts: Table<Text, Hunt> = Table(),
   // The callers whose incoming stream has begun and hasn't ended. That may outlast their hunt.
   receiving: Table<Int, ()> = Table(),
-  connections: Int = 0,  // how many have been accepted
 }
 
 fn Lobby.visit_tables(edit self, edit visitor: Visitor) {
@@ -96,27 +92,3 @@ pub fn end_stream(receiver: Int, key: Str, change: pure fn(edit Hunt)) {
 }
 
 pub fn is_receiving(id: Int) -> Bool { shared_state.read(Hunts, lobby => lobby.receiving.has(id)) }
-
-// Returns the id of a connection that has just been accepted.
-pub fn count_connection() -> Int {
-  shared_state.change(Hunts, (lobby, _) => {
-    lobby.connections += 1
-    lobby.connections
-  })
-}
-
-// Lets each task whose input has arrived run, and returns false if this one is canceled. A sleep of
-// 0s won't do, since it doesn't make the runtime look for input.
-pub fn let_others_read() -> ignorable Bool { tasks.sleep(1us) is :woke }
-
-// Lets the relay read the first lines that have reached it. Their connections may still be in the
-// system's queue, and the listener only takes a few from there before it lets other tasks run.
-pub fn catch_up() {
-  last_queued = connection_count() + max_queued
-  while connection_count() <= last_queued {
-    before = connection_count()
-    if not let_others_read() or connection_count() == before { return }
-  }
-}
-
-fn connection_count() -> Int { shared_state.read(Hunts, lobby => lobby.connections) }

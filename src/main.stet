@@ -6,6 +6,7 @@ import cli
 import net
 import tasks
 import server/listener
+import ./arrival { Connections, Counter }
 import ./lobby { Hunts }
 import ./talk
 
@@ -29,7 +30,7 @@ claim never uses Net.read except [
 // The exit code is 2 for a bad option, and 1 for any other failure.
 fn main() {
   Options { listen: address } = cli.read<Options>("cut-the-stream")
-  with Hunts = lobby.new() {
+  with Hunts = lobby.new(), Connections = Counter() {
     has_listened = listener.serve(
       address.host,
       address.port,

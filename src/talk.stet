@@ -2,16 +2,16 @@
 import net
 import tasks
 import server/listener
+import ./arrival
 import ./command
 import ./control
-import ./lobby
 import ./visit
 
 const max_line_size = 4096
 
 pub const options: listener.Options = listener.Options {
   shutdown_timeout: 4s,
-  queues_new_callers: false,  // A busy listener would serve them out of order.
+  queues_new_callers: arrival.queues_new_callers,
   files_per_connection: 0,
   memory_per_connection: 512 << 10,
   // The longest sweep needs about half of this memory, for its places, plans and runs.
@@ -19,7 +19,7 @@ pub const options: listener.Options = listener.Options {
 }
 
 pub fn handle_connection(edit connection: listener.Connection) {
-  id = lobby.count_connection()
+  id = arrival.count_connection()
   connection.mark_idle()
   line = connection.read_line(max_line_size).utf8_lossy()
   parsed = command.parse(line) catch bad { return connection.send("error {bad.reason}\n") }

@@ -5,9 +5,9 @@
 import net
 import tasks
 import server/listener
+import ./arrival
 import ./guest { Guest }
 import ./hunt_state { Assignment, Refusal, Results }
-import ./lobby
 import ./plan { Side }
 import ./pump
 import ./waitlist { Caller }
@@ -75,7 +75,7 @@ fn wait_for_run(edit connection: listener.Connection, guest: Guest) -> Assignmen
   give_up_at = Clock.monotonic() + hang_up_lag
 
   // A first line that came before this one may not have been read yet, and could be a newcomer's.
-  lobby.let_others_read()
+  arrival.let_others_read()
   while not listener.is_draining() {
     standing = match guest.status() {
       :waiting(now) => now

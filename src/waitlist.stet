@@ -3,6 +3,7 @@
 // Only a caller's own task can see whether it has closed. So each time that anyone comes or goes, a
 // new round begins, and the first on each waitlist has to look at its connection again.
 import net
+import ./arrival { Arrival }
 import ./plan { Side }
 
 // Ids are in the order that the connections were accepted.
@@ -22,11 +23,7 @@ pub type Standing =
   | queued             // It's behind one that may have closed.
   | blocked            // It's behind one that's still there.
 
-// The relay may read two first lines in another order than they were sent in, so their connections
-// have to agree.
-fn Waiter.dialed_after(self, other: Waiter) -> Bool {
-  @joined > other.joined and @caller.id > other.caller.id
-}
+fn Waiter.arrival(self) -> Arrival { Arrival { id: @caller.id, round: @joined } }
 
 // A run never goes to a caller on the strength of an old look, or to one that has closed while a
 // newcomer waits. One that has gone only gets it if the other side was there first.
@@ -70,7 +67,7 @@ fn standing(waiters: [Waiter], at: Size, others: [Waiter], round: Int) -> Standi
     return if is_there { :blocked } else { :queued }
   }
 
-  is_awaited = others.first() is some(other) and first.dialed_after(other)
+  is_awaited = others.first() is some(other) and first.arrival().dialed_after(other.arrival())
   if first.presence is :gone and not is_awaited { return :dropped }
   if first.looked == round { :ready } else { :asked(round) }
 }

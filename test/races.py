@@ -1,5 +1,8 @@
 #!/usr/bin/env python3
-"""Freezes the built relay while callers come and go, so that it learns of all they did at once."""
+"""Freezes the built relay while callers come and go, so that it learns of all they did at once.
+
+This is what guards the measures in src/arrival.stet.
+"""
 import contextlib
 import itertools
 import os
