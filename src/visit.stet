@@ -10,7 +10,7 @@ import ./guest { Guest }
 import ./hunt_state { Assignment, Refusal, Results }
 import ./plan { Side }
 import ./pump
-import ./waitlist { Caller }
+import ./waitlist { Caller, Standing }
 
 // A receiver that stops reading may be the very bug that's being hunted.
 const max_write_stall = 1h
@@ -70,41 +70,49 @@ fn take_part(edit connection: listener.Connection, side: Side, guest: Guest) {
   discard_input(edit connection, guest)
 }
 
-// Returns none if the hunt ends first, or if the caller hangs up without having sent anything.
+// Returns none if the hunt ends or the relay shuts down first, or if the caller has hung up without
+// having sent anything. It fails with a refusal if another caller on this side stays ahead of it,
+// and with `:aborted`, for a reset, if it has sent bytes and closed and a newcomer replaces it.
 fn wait_for_run(edit connection: listener.Connection, guest: Guest) -> Assignment? {
   give_up_at = Clock.monotonic() + hang_up_lag
 
   // A first line that came before this one may not have been read yet, and could be a newcomer's.
   arrival.let_others_read()
   while not listener.is_draining() {
-    standing = match guest.status() {
-      :waiting(now) => now
-      :passed_over => fail Refusal.already_waiting
+    patience = give_up_at - Clock.monotonic()
+    match guest.status() {
       :in_run(assignment) => return assignment
-      :released => return none
-    }
-
-    timeout = match standing {
-      :asked(_) => 0s
-      :ready | :queued => drain_check
-      :replaced => fail listener.EndReason.aborted
-      :dropped => return none
-      :blocked => {
-        left = give_up_at - Clock.monotonic()
-        if left <= 0s { fail Refusal.already_waiting }
-        left
-      }
-    }
-
-    match connection.wait_for(guest.changes(), timeout, () => not guest.is_standing(standing)) {
-      :peer_closed =>
-        guest.note_close(if connection.buffered_size() > 0 { :finished } else { :gone })
-      :timed_out => if standing is :asked(round) { guest.note_look(round) }
-      :condition_met => {}
+      :released | :waiting(:dropped) => return none
+      :waiting(:replaced) => fail listener.EndReason.aborted
+      :passed_over => fail Refusal.already_waiting
+      :waiting(:blocked) if patience <= 0s => fail Refusal.already_waiting
+      :waiting(standing) => watch(edit connection, guest, standing, patience)
     }
   }
 
   none
+}
+
+// Waits a while for the guest's standing to change, and notes what it sees of its connection.
+fn watch(
+  edit connection: listener.Connection,
+  guest: Guest,
+  standing: Standing,
+  patience: Duration,
+) {
+  // Unlike a sleep, `wait_for` asks the system about this socket even if it has no time to wait. So
+  // a wait of 0s that times out is a look which found no new close.
+  timeout = match standing {
+    :asked(_) => 0s
+    :blocked => patience
+    else => drain_check
+  }
+
+  match connection.wait_for(guest.changes(), timeout, () => not guest.is_standing(standing)) {
+    :peer_closed => guest.note_close(if connection.buffered_size() > 0 { :finished } else { :gone })
+    :timed_out => if standing is :asked(round) { guest.note_look(round) }
+    :condition_met => {}
+  }
 }
 
 fn relay(edit connection: listener.Connection, side: Side, assignment: Assignment) -> Results {
