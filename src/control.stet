@@ -4,13 +4,14 @@ import net
 import server/listener
 import ./arrival
 import ./command { Job }
+import ./findings { Finding, is_true_of }
 import ./host { Host }
 import ./hunt_state { Order }
 import ./journal { Entry, Journal, Verdict }
 import ./plan { Action, Cut, Plan, uncut }
 import ./planner { Menu }
-import ./search { Finding, Repeats, is_true_of }
-import ./survey { Place }
+import ./search { Fault, Repeats, shows }
+import ./survey { Aim, Found, Place }
 import ./sweep { Coverage, Ledger, Sweep }
 
 const max_report_size = 64
@@ -52,6 +53,7 @@ pub fn serve(edit connection: listener.Connection, job: Job) {
   claim before Session.sweep(_, _, sweep, repeats) { job == :sweep(sweep, repeats) }
   claim before Session.replay(_, _, recipe, repeats) { job == :replay(recipe, repeats) }
   claim never uses Session.send_finding except [Session.hunt, Session.sweep, Session.replay]
+  claim never uses Host.found except [Session.find_places]
   claim never uses Ledger.add except [Session.run]
 
   var session = Session { host: host.open_hunt() }
@@ -100,23 +102,18 @@ fn Session.hunt(edit self, edit connection: listener.Connection, menu: Menu, rep
     }
   }
 
-  // The places never come from a run that was skipped.
-  claim before Host.found(_) { last Session.run(_, _, _) returned some(:passed) }
-
   var log = journal.new()
-  verdict = log.run_until_judged(uncut(), plan => @run(edit connection, Order {
-    plan,
-    aim: :sample(menu.seed),
-  }))
+  found = @find_places(edit connection, edit log, :sample(menu.seed))
+    else return @send_finding(edit connection, :fault(:broken(uncut())), [])
 
-  if verdict is :failed { return @send_finding(edit connection, :broken(uncut()), []) }
+  plans = planner.make_plans(menu, found.places)
+  finding: Finding = match @explore(edit connection, edit log, plans, repeats) {
+    some(fault) => :fault(fault)
+    none if plans.is_empty() or plans.any(plan => log.count(plan, :passed) > 0) => :clean
+    none => :partial
+  }
 
-  places = @host.found().places
-  plans = planner.make_plans(menu, places)
-  finding = @explore(edit connection, edit log, plans, repeats)
-  is_partial =
-    finding is :clean and not plans.is_empty() and plans.all(plan => log.count(plan, :passed) == 0)
-  @send_finding(edit connection, if is_partial { :partial } else { finding }, places)
+  @send_finding(edit connection, finding, found.places)
 }
 
 fn Session.sweep(edit self, edit connection: listener.Connection, sweep: Sweep, repeats: Repeats) {
@@ -127,9 +124,6 @@ fn Session.sweep(edit self, edit connection: listener.Connection, sweep: Sweep, 
   claim before Session.send_finding(session, _, finding, _) {
     is_true_of(finding, session.runs, repeats)
   }
-
-  // The places never come from a run that was skipped.
-  claim before Host.found(_) { last Session.run(_, _, _) returned some(:passed) }
 
   // It's only clean if no place was left out, and each was cut in a run that passed. If all were,
   // it isn't partial.
@@ -154,24 +148,37 @@ fn Session.sweep(edit self, edit connection: listener.Connection, sweep: Sweep, 
   }
 
   var log = journal.new()
-  verdict = log.run_until_judged(uncut(), plan => @run(edit connection, Order {
-    plan,
-    aim: :chosen(sweep.choice),
-  }))
+  found = @find_places(edit connection, edit log, :chosen(sweep.choice))
+    else return @send_finding(edit connection, :fault(:broken(uncut())), [])
 
-  if verdict is :failed { return @send_finding(edit connection, :broken(uncut()), []) }
-
-  found = @host.found()
   if found.count() == 0 { fail Misstep.no_places }
   if found.count() > survey.max_chosen { fail Misstep.too_many_places(found.count()) }
 
   places = found.places
-  finding = @explore(edit connection, edit log, sweep.make_plans(places), repeats)
-  is_partial = finding is :clean and not places.all(place => sweep.is_covered(place, @ledger))
-  @send_finding(edit connection, if is_partial { :partial } else { finding }, places)
+  finding: Finding = match @explore(edit connection, edit log, sweep.make_plans(places), repeats) {
+    some(fault) => :fault(fault)
+    none if places.all(place => sweep.is_covered(place, @ledger)) => :clean
+    none => :partial
+  }
+
+  @send_finding(edit connection, finding, places)
   for side in sweep.choice.sides() {
     @send_coverage(edit connection, sweep.coverage(side, places, @ledger))
   }
+}
+
+// Makes the uncut run that opens a hunt or a sweep. Returns none if it fails.
+fn Session.find_places(
+  edit self,
+  edit connection: listener.Connection,
+  edit log: Journal,
+  aim: Aim,
+) -> Found? {
+  // The places never come from a run that was skipped.
+  claim before Host.found(_) { last Session.run(_, _, _) returned some(:passed) }
+
+  verdict = log.run_until_judged(uncut(), plan => @run(edit connection, Order { plan, aim }))
+  if verdict is :passed { @host.found() } else { none }
 }
 
 fn Session.explore(
@@ -180,11 +187,10 @@ fn Session.explore(
   edit log: Journal,
   plans: [Plan],
   repeats: Repeats,
-) -> Finding {
+) -> Fault? {
   proved require log.entries == @runs and search.all_passed(log.entries)
   claim if succeeds { log.entries == @runs }
-  claim if succeeds { is_true_of(result, log.entries, repeats) }
-  claim if succeeds { result is not :partial }
+  claim if succeeds { shows(log.entries, result, repeats) }
 
   search.explore(edit log, plans, repeats, plan => {
     invariant log.entries == @runs
@@ -203,14 +209,14 @@ fn Session.replay(edit self, edit connection: listener.Connection, recipe: Plan,
   }
 
   var log = journal.new()
-  finding = search.confirm(edit log, recipe, repeats, plan => {
+  fault = search.confirm(edit log, recipe, repeats, plan => {
     invariant log.entries == @runs
 
     @run(edit connection, Order { plan })
   })
 
   prove log.entries == @runs
-  @send_finding(edit connection, finding, [])
+  @send_finding(edit connection, if fault is some(found) { :fault(found) } else { :clean }, [])
 }
 
 // A reliable recipe is followed by a note on each cut that's at one of `places`.
@@ -225,7 +231,7 @@ fn Session.send_finding(
   }
 
   connection.send("{finding.line()}\n")
-  :reliable(recipe) = finding else return
+  :fault(:reliable(recipe)) = finding else return
   for cut in recipe.cuts {
     if places.first_where(place => place.sender == cut.sender and place.offset == cut.offset)
         is some(place) {

@@ -6,20 +6,17 @@ import ./plan { Plan, uncut }
 pub type Repeats = Int where 2 <= it <= 100
 pub const default_repeats: Repeats = 5
 
-pub type Finding =
+// What the search can conclude from runs that failed.
+pub type Fault =
   | reliable(recipe: Plan)
   | flaky(recipe: Plan, failures: Int, runs: Int)
   | broken(suspect: Plan)  // An uncut run failed, either at the start or after `suspect` did.
-  | partial                // No run failed, but a sweep missed places, or a hunt judged no plan.
-  | clean
 
-pub fn Finding.line(self) -> Text {
+pub fn Fault.line(self) -> Text {
   match self {
     :reliable(recipe) => "reliable {recipe.recipe()}"
     :flaky(recipe, failures, runs) => "flaky {failures}/{runs} {recipe.recipe()}"
     :broken(suspect) => "broken {suspect.recipe()}"
-    :partial => "partial"
-    :clean => "clean"
   }
 }
 
@@ -43,9 +40,10 @@ spec fn times(entries: [Entry], plan: Plan, verdict: Verdict) -> Int {
   entries.count(entry => entry.plan == plan and entry.verdict == verdict)
 }
 
-// What each finding tells its reader about the runs.
-pub spec fn is_true_of(finding: Finding, entries: [Entry], repeats: Int) -> Bool {
-  match finding {
+// What each fault tells its reader about the runs. With no fault, they all passed.
+pub spec fn shows(entries: [Entry], fault: Fault?, repeats: Int) -> Bool {
+  found = fault else return all_passed(entries)
+  match found {
     :reliable(recipe) =>
       bears_out(entries, recipe, repeats) and not has_had(entries, recipe, :passed)
     :flaky(recipe, failures, runs) => 0 < failures < runs
@@ -53,18 +51,11 @@ pub spec fn is_true_of(finding: Finding, entries: [Entry], repeats: Int) -> Bool
       and runs == failures + times(entries, recipe, :passed)
     :broken(_) =>
       entries.last() is some(last) and last.plan.cuts.is_empty() and last.verdict is :failed
-    :partial | :clean => all_passed(entries)
   }
 }
 
 pub spec fn all_passed(entries: [Entry]) -> Bool {
   every entry in entries { entry.verdict is :passed }
-}
-
-// A skipped run has no entry. So however many there were, nothing is blamed unless a run failed.
-pub proof fn blame_needs_a_failure(finding: Finding, entries: [Entry], repeats: Repeats) {
-  require is_true_of(finding, entries, repeats) and all_passed(entries)
-  claim finding is :clean | :partial
 }
 
 spec fn was_not_run(plan: Plan, before: [Entry], after: [Entry]) -> Bool {
@@ -74,23 +65,22 @@ spec fn was_not_run(plan: Plan, before: [Entry], after: [Entry]) -> Bool {
 
 // The uncut run comes last, so that a server which an earlier run has wedged can't make an innocent
 // recipe look reliable. The finding needs a verdict on every run, so one that's skipped is made
-// again.
+// again. Returns none if the recipe has never failed, and the uncut run passes.
 pub fn confirm<E>(
   edit journal: Journal,
   recipe: Plan,
   repeats: Repeats,
   try_plan: fn(Plan) -> Verdict? fails E,
-) -> Finding {
-  claim if succeeds { result is not :partial }
-  claim if succeeds and result is :reliable(found) { found == recipe }
+) -> Fault? {
+  claim if succeeds and result is some(:reliable(found)) { found == recipe }
   claim if succeeds {
-    (result is :reliable(_))
+    (result is some(:reliable(_)))
       == (bears_out(journal.entries, recipe, repeats)
         and not has_had(journal.entries, recipe, :passed))
   }
 
-  claim if succeeds and (result is not :clean or all_passed(old journal.entries)) {
-    is_true_of(result, journal.entries, repeats)
+  claim if succeeds and (result is not none or all_passed(old journal.entries)) {
+    shows(journal.entries, result, repeats)
   }
 
   // No finding rests on fewer verdicts because some runs were skipped.
@@ -118,7 +108,7 @@ pub fn confirm<E>(
   failures = journal.count(recipe, :failed)
   passes = journal.count(recipe, :passed)
   if passes == 0 { return :reliable(recipe) }
-  if failures == 0 { :clean } else { :flaky(recipe, failures, failures + passes) }
+  if failures == 0 { none } else { :flaky(recipe, failures, failures + passes) }
 }
 
 // Removes cuts from a plan that has failed, for as long as it goes on failing. It tries large
@@ -188,43 +178,42 @@ fn still_fails<E>(
 const max_suspects = 3
 
 // Tries the plans in order, until one narrows to a reliable recipe. Failing that, it returns the
-// flaky recipe that failed most often.
+// flaky recipe that failed most often, or none if no plan failed.
 pub fn explore<E>(
   edit journal: Journal,
   plans: [Plan],
   repeats: Repeats,
   try_plan: fn(Plan) -> Verdict? fails E,
-) -> Finding {
-  claim if succeeds { result is not :partial }
-  claim if succeeds and result is :reliable(recipe) { bears_out(journal.entries, recipe, repeats) }
+) -> Fault? {
+  claim if succeeds and result is some(:reliable(recipe)) {
+    bears_out(journal.entries, recipe, repeats)
+  }
 
   // Nobody is sent off to debug with a recipe that's empty, or has been seen not to work.
-  claim if succeeds and result is :reliable(recipe) {
+  claim if succeeds and result is some(:reliable(recipe)) {
     not recipe.cuts.is_empty() and not has_had(journal.entries, recipe, :passed)
   }
 
-  claim if succeeds and all_passed(old journal.entries) {
-    is_true_of(result, journal.entries, repeats)
-  }
+  claim if succeeds and all_passed(old journal.entries) { shows(journal.entries, result, repeats) }
 
   // No other flaky recipe failed more often than the one that's reported.
-  claim if succeeds and result is :flaky(_, most, _) {
-    every confirm(_, _, _, _) returned finding {
-      if finding is :flaky(_, failures, _) { failures <= most }
+  claim if succeeds and result is some(:flaky(_, most, _)) {
+    every confirm(_, _, _, _) returned fault {
+      if fault is some(:flaky(_, failures, _)) { failures <= most }
     }
   }
 
-  var best: Finding = :clean, most_failures = 0, suspects = 0
+  var best: Fault? = none, most_failures = 0, suspects = 0
   for plan in plans {
-    invariant (best is :clean and most_failures == 0)
-      or (best is :flaky(kept, failures, _)
+    invariant (best is none and most_failures == 0)
+      or (best is some(:flaky(kept, failures, _))
         and failures == most_failures
         and not kept.cuts.is_empty())
 
     // The later runs are of other plans, so the counts in `best` stay exact.
-    invariant if all_passed(old journal.entries) { is_true_of(best, journal.entries, repeats) }
-    invariant every confirm(_, _, _, _) returned finding {
-      if finding is :flaky(_, failures, _) { failures <= most_failures }
+    invariant if all_passed(old journal.entries) { shows(journal.entries, best, repeats) }
+    invariant every confirm(_, _, _, _) returned fault {
+      if fault is some(:flaky(_, failures, _)) { failures <= most_failures }
     }
 
     spec earlier = journal.entries
@@ -232,20 +221,20 @@ pub fn explore<E>(
     recipe = narrow(edit journal, plan, try_plan)
 
     // The flaky recipe in `best` has passed, so narrowing neither runs it nor ends at it.
-    prove if best is :flaky(kept, _, _) and times(earlier, kept, :passed) > 0 {
+    prove if best is some(:flaky(kept, _, _)) and times(earlier, kept, :passed) > 0 {
       kept != recipe and was_not_run(kept, earlier, journal.entries)
     }
 
-    finding = confirm(edit journal, recipe, repeats, try_plan)
+    fault = confirm(edit journal, recipe, repeats, try_plan)
+      else panic("a narrowed recipe has failed at least once")
 
-    match finding {
-      :reliable(_) => return finding
+    match fault {
+      :reliable(_) => return fault
       :broken(_) => return :broken(plan)  // Narrowing against a wedged server means nothing.
       :flaky(_, failures, _) => if failures > most_failures {
-        best = finding
+        best = fault
         most_failures = failures
       }
-      :partial | :clean => panic("a narrowed recipe has failed at least once")
     }
 
     suspects += 1

@@ -5,22 +5,24 @@ fn plan_of(recipe: Str) -> Plan {
   Plan { cuts: recipe.words().map(word => parse_cut(word) else panic("bad cut {word}")) }
 }
 
+fn describe(fault: Fault?) -> Text { fault.map(found => found.line()) else "no fault" }
+
 // Confirms a recipe with three repeats, against a client whose reports are `p` and `f` in turn.
 fn confirm_with(reports: Str) -> Text {
   var log = journal.new(), runs = List<Text>()
-  finding = confirm(edit log, plan_of("client:1:5ms"), 3, tried => {
+  fault = confirm(edit log, plan_of("client:1:5ms"), 3, tried => {
     runs.push(tried.recipe())
     if reports[runs.size - 1] == 'p' { :passed } else { :failed }
   })
 
   expect runs == ["client:1:5ms", "client:1:5ms", "client:1:5ms", "uncut"]
-  finding.line()
+  describe(fault)
 }
 
 expect confirm_with("fffp") == "reliable client:1:5ms"
 expect confirm_with("ffpp") == "flaky 2/3 client:1:5ms"
 expect confirm_with("pfpp") == "flaky 1/3 client:1:5ms"
-expect confirm_with("pppp") == "clean"
+expect confirm_with("pppp") == "no fault"
 expect confirm_with("ffff") == "broken client:1:5ms"
 expect confirm_with("pppf") == "broken client:1:5ms"
 
@@ -28,8 +30,8 @@ test "a recipe that passed earlier in the hunt isn't reliable" {
   recipe = plan_of("server:2:close")
   var log = journal.new()
   _ = log.run(recipe, _ => :passed)
-  finding = confirm(edit log, recipe, 2, tried => if tried.is_uncut() { :passed } else { :failed })
-  expect finding == :flaky(recipe, 2, 3)
+  fault = confirm(edit log, recipe, 2, tried => if tried.is_uncut() { :passed } else { :failed })
+  expect fault == :flaky(recipe, 2, 3)
 }
 
 fn splits(offsets: [Size]) -> Plan {
@@ -92,15 +94,15 @@ test "a narrowed recipe fails, and needs every one of its cuts" (seed: u32) {
 // Explores three plans, where `is_bug` is given each run's number and plan.
 fn explore_with(is_bug: fn(Int, Plan) -> Bool) -> Text {
   var log = journal.new(), runs = 0
-  finding = explore(edit log, [splits([1, 2]), splits([3, 4]), splits([5, 6])], 5, tried => {
+  fault = explore(edit log, [splits([1, 2]), splits([3, 4]), splits([5, 6])], 5, tried => {
     runs += 1
     fails_if(is_bug(runs, tried))
   })
 
-  finding.line()
+  describe(fault)
 }
 
-expect explore_with((_, _) => false) == "clean"
+expect explore_with((_, _) => false) == "no fault"
 expect explore_with((_, tried) => cuts_at(tried, 4)) == "reliable client:4:5ms"
 
 test "a stray failure doesn't hide a real bug, and alone is only flaky" {
@@ -112,13 +114,13 @@ test "a stray failure doesn't hide a real bug, and alone is only flaky" {
 fn explore_flaky(failures: [Int]) -> Text {
   var log = journal.new(), left = copy failures
   plans = List.filled_by(failures.size, at => splits([at]))
-  finding = explore(edit log, plans, 5, tried => {
+  fault = explore(edit log, plans, 5, tried => {
     [cut] = tried.cuts else return :passed
     left[cut.offset] -= 1
     fails_if(left[cut.offset] >= 0)
   })
 
-  finding.line()
+  describe(fault)
 }
 
 test "the flaky recipe that failed most often is reported, of the first three" {
@@ -138,9 +140,9 @@ test "a bug that shows half the time is seldom called reliable" {
   plans = List.filled_by(90, at => splits([0, at + 1, at + 100]))
   for _ in 0..100 {
     var log = journal.new()
-    finding = explore(edit log, plans, 5, tried => fails_if(cuts_at(tried, 0) and rng.chance(0.5)))
-    expect finding is :reliable(_) | :flaky(_, _, _)
-    if finding is :reliable(_) { mistakes += 1 }
+    fault = explore(edit log, plans, 5, tried => fails_if(cuts_at(tried, 0) and rng.chance(0.5)))
+    expect fault is :reliable(_) | :flaky(_, _, _)
+    if fault is :reliable(_) { mistakes += 1 }
   }
 
   // Each of three suspects has one chance in 32.
@@ -150,27 +152,27 @@ test "a bug that shows half the time is seldom called reliable" {
 test "the last of 100,000 plans is reached and judged" {
   var log = journal.new()
   plans = List.filled_by(100_000, at => splits([at]))
-  finding = explore(edit log, plans, 5, tried => fails_if(cuts_at(tried, 99_999)))
-  expect finding == :reliable(splits([99_999]))
+  fault = explore(edit log, plans, 5, tried => fails_if(cuts_at(tried, 99_999)))
+  expect fault == :reliable(splits([99_999]))
 }
 
 // Explores the plans with two repeats, against a client whose reports are `p`, `f` and `s` in turn.
 // Returns the offsets in each run, and then the finding.
 fn explore_reports(plans: [Plan], reports: Str) -> List<Text> {
   var log = journal.new(), runs = List<Text>()
-  finding = explore(edit log, plans, 2, tried => {
+  fault = explore(edit log, plans, 2, tried => {
     runs.push(tried.cuts.map(cut => "{cut.offset}").join(" "))
     report = reports[runs.size - 1]
     if report == 's' { none } else { fails_if(report == 'f') }
   })
 
   expect runs.size == reports.size
-  runs + [finding.line()]
+  runs + [describe(fault)]
 }
 
 test "a skipped plan is followed by the next one" {
-  expect explore_reports([splits([1]), splits([2])], "sp") == ["1", "2", "clean"]
-  expect explore_reports([splits([1]), splits([2])], "ss") == ["1", "2", "clean"]
+  expect explore_reports([splits([1]), splits([2])], "sp") == ["1", "2", "no fault"]
+  expect explore_reports([splits([1]), splits([2])], "ss") == ["1", "2", "no fault"]
 }
 
 test "a skipped plan that comes up again can still show its bug" {
