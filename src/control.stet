@@ -10,7 +10,7 @@ import ./hunt_state { Order }
 import ./journal { Entry, Journal, Verdict }
 import ./plan { Action, Cut, Plan, uncut }
 import ./planner { Menu }
-import ./search { Fault, Repeats, shows }
+import ./search { Fault, Repeats }
 import ./survey { Aim, Found, Place }
 import ./sweep { Coverage, Ledger, Sweep }
 
@@ -38,13 +38,14 @@ type Misstep =
 type Session {
   host: Host,
   runs: ProofOnly<List<Entry>> = proof_only([]),
-  ledger: Ledger = Ledger(),
   skips: Int = 0,
   skips_in_a_row: Int = 0,
+  last_report_at: MonotonicTime? = none,
+  ledger: Ledger? = none,  // Only a sweep has one.
 }
 
-spec fn was_cut(ledger: Ledger, place: Place, action: Action) -> Bool {
-  ledger.cuts.has(Cut { sender: place.sender, offset: place.offset, action })
+spec fn was_cut(ledger: Ledger?, place: Place, action: Action) -> Bool {
+  ledger is some(kept) and kept.cuts.has(Cut { sender: place.sender, offset: place.offset, action })
 }
 
 pub fn serve(edit connection: listener.Connection, job: Job) {
@@ -54,7 +55,7 @@ pub fn serve(edit connection: listener.Connection, job: Job) {
   claim before Session.replay(_, _, recipe, repeats) { job == :replay(recipe, repeats) }
   claim never uses Session.send_finding except [Session.hunt, Session.sweep, Session.replay]
   claim never uses Host.found except [Session.find_places]
-  claim never uses Ledger.add except [Session.run]
+  claim never uses Ledger.add except [Session.try_plan]
 
   var session = Session { host: host.open_hunt() }
   connection.send("key {session.host.key}\n")
@@ -103,9 +104,7 @@ fn Session.hunt(edit self, edit connection: listener.Connection, menu: Menu, rep
   }
 
   var log = journal.new()
-  found = @find_places(edit connection, edit log, :sample(menu.seed))
-    else return @send_finding(edit connection, :fault(:broken(uncut())), [])
-
+  found = @find_places(edit connection, edit log, :sample(menu.seed)) else return
   plans = planner.make_plans(menu, found.places)
   finding: Finding = match @explore(edit connection, edit log, plans, repeats) {
     some(fault) => :fault(fault)
@@ -117,8 +116,13 @@ fn Session.hunt(edit self, edit connection: listener.Connection, menu: Menu, rep
 }
 
 fn Session.sweep(edit self, edit connection: listener.Connection, sweep: Sweep, repeats: Repeats) {
-  proved require @runs.is_empty() and @ledger.cuts.is_empty()
-  claim never uses network except [Session.run, Session.send_finding, Session.send_coverage]
+  proved require @runs.is_empty()
+  claim never uses network except [
+    Session.find_places,
+    Session.try_plan,
+    Session.send_finding,
+    Session.send_coverage,
+  ]
 
   // The finding is true of what the client saw and said, for the repeats that it asked for.
   claim before Session.send_finding(session, _, finding, _) {
@@ -147,27 +151,34 @@ fn Session.sweep(edit self, edit connection: listener.Connection, sweep: Sweep, 
     }
   }
 
-  var log = journal.new()
-  found = @find_places(edit connection, edit log, :chosen(sweep.choice))
-    else return @send_finding(edit connection, :fault(:broken(uncut())), [])
+  // The plans are tried with a new ledger.
+  claim before Session.explore(session, _, _, _, _) {
+    session.ledger is some(kept) and kept.cuts.is_empty()
+  }
 
+  var log = journal.new()
+  found = @find_places(edit connection, edit log, :chosen(sweep.choice)) else return
   if found.count() == 0 { fail Misstep.no_places }
   if found.count() > survey.max_chosen { fail Misstep.too_many_places(found.count()) }
 
   places = found.places
-  finding: Finding = match @explore(edit connection, edit log, sweep.make_plans(places), repeats) {
+  @ledger = Ledger()
+  outcome = @explore(edit connection, edit log, sweep.make_plans(places), repeats)
+  ledger = @ledger else panic("a sweep keeps its ledger")
+  finding: Finding = match outcome {
     some(fault) => :fault(fault)
-    none if places.all(place => sweep.is_covered(place, @ledger)) => :clean
+    none if places.all(place => sweep.is_covered(place, ledger)) => :clean
     none => :partial
   }
 
   @send_finding(edit connection, finding, places)
   for side in sweep.choice.sides() {
-    @send_coverage(edit connection, sweep.coverage(side, places, @ledger))
+    @send_coverage(edit connection, sweep.coverage(side, places, ledger))
   }
 }
 
-// Makes the uncut run that opens a hunt or a sweep. Returns none if it fails.
+// Makes the uncut run that opens a hunt or a sweep. If that fails, it sends the finding, and
+// returns none.
 fn Session.find_places(
   edit self,
   edit connection: listener.Connection,
@@ -177,8 +188,15 @@ fn Session.find_places(
   // The places never come from a run that was skipped.
   claim before Host.found(_) { last Session.run(_, _, _) returned some(:passed) }
 
+  // It makes no cut, so it covers no place, and can't find a job clean or partial.
+  claim never uses network except [Session.run, Session.send_finding]
+  claim before Session.send_finding(_, _, finding, _) { finding is :fault(:broken(_)) }
+  claim before Session.run(_, _, order) { order.plan.cuts.is_empty() }
+
   verdict = log.run_until_judged(uncut(), plan => @run(edit connection, Order { plan, aim }))
-  if verdict is :passed { @host.found() } else { none }
+  if verdict is :passed { return @host.found() }
+  @send_finding(edit connection, :fault(:broken(uncut())), [])
+  none
 }
 
 fn Session.explore(
@@ -190,13 +208,35 @@ fn Session.explore(
 ) -> Fault? {
   proved require log.entries == @runs and search.all_passed(log.entries)
   claim if succeeds { log.entries == @runs }
-  claim if succeeds { shows(log.entries, result, repeats) }
+  claim if succeeds { search.shows(log.entries, result, repeats) }
 
   search.explore(edit log, plans, repeats, plan => {
     invariant log.entries == @runs
 
-    @run(edit connection, Order { plan })
+    @try_plan(edit connection, plan)
   })
+}
+
+// Makes a run, and enters its cuts in the ledger if there is one.
+fn Session.try_plan(edit self, edit connection: listener.Connection, plan: Plan) -> Verdict? {
+  claim if succeeds and result is some(verdict) { @runs == old @runs + [Entry { plan, verdict }] }
+  claim if succeeds and result is none { @runs == old @runs }
+  claim never uses network except [Session.run]
+
+  // The cuts that the run made go in the ledger just if it passed.
+  claim if succeeds { Session.run.calls.size == 1 and Session.run returned result }
+  claim if succeeds {
+    (Ledger.add called) == (result is some(:passed) and old @ledger is not none)
+  }
+
+  claim before Ledger.add(_, made) { Host.cuts_made_by returned made }
+
+  verdict = @run(edit connection, Order { plan })
+  if verdict is some(:passed) and edit @ledger is some(ledger) {
+    ledger.add(@host.cuts_made_by(@last_report_at else panic("the run has had its report")))
+  }
+
+  verdict
 }
 
 fn Session.replay(edit self, edit connection: listener.Connection, recipe: Plan, repeats: Repeats) {
@@ -289,38 +329,39 @@ fn Session.run(edit self, edit connection: listener.Connection, order: Order) ->
       and any listener.Connection.read_line(_, _) returned line { line.utf8_lossy() == "skip" }
   }
 
-  // The cuts that the run made go in the ledger just if it passed.
-  claim if succeeds { (Ledger.add called) == (result is some(:passed)) }
-  claim before Ledger.add(_, made) { Host.cuts_made_by returned made }
+  @announce(edit connection, order)
+  report = read_report(edit connection, order.plan)
+  @last_report_at = Clock.monotonic()
 
+  // A run that never took place says nothing about its plan.
+  if not @host.has_run_started() { fail Misstep.too_early }
+  @host.end_run(grace)
+  @record(order.plan, report)
+  report
+}
+
+fn Session.announce(self, edit connection: listener.Connection, order: Order) {
   // A client that dialed during the last run has to be refused before this one is announced.
   arrival.catch_up()
   if has_unread_input(edit connection) { fail Misstep.unasked }
   @host.announce_run(order)
   connection.send("run {order.plan.recipe()}\n")
-  connection.idle_timeout = max_report_wait + order.plan.total_pause()
+}
+
+fn read_report(edit connection: listener.Connection, plan: Plan) -> Verdict? {
+  connection.idle_timeout = max_report_wait + plan.total_pause()
   connection.mark_idle()
-  report: Verdict? = match connection.read_line(max_report_size).utf8_lossy() {
+  match connection.read_line(max_report_size).utf8_lossy() {
     "pass" => :passed
     "fail" => :failed
     "skip" => none
     else => fail Misstep.not_a_report
   }
-
-  report_time = Clock.monotonic()
-
-  // A run that never took place says nothing about its plan.
-  if not @host.has_run_started() { fail Misstep.too_early }
-  @host.end_run(grace)
-  @count_skips(report)
-  verdict = try report
-  if verdict is :passed { @ledger.add(@host.cuts_made_by(report_time)) }
-  @runs = proof_only(@runs + [Entry { plan: order.plan, verdict }])
-  verdict
 }
 
-fn Session.count_skips(edit self, report: Verdict?) {
-  if report is not none {
+fn Session.record(edit self, plan: Plan, report: Verdict?) {
+  if report is some(verdict) {
+    @runs = proof_only(@runs + [Entry { plan, verdict }])
     @skips_in_a_row = 0
     return
   }

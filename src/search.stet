@@ -42,15 +42,15 @@ spec fn times(entries: [Entry], plan: Plan, verdict: Verdict) -> Int {
 
 // What each fault tells its reader about the runs. With no fault, they all passed.
 pub spec fn shows(entries: [Entry], fault: Fault?, repeats: Int) -> Bool {
-  found = fault else return all_passed(entries)
-  match found {
-    :reliable(recipe) =>
+  match fault {
+    some(:reliable(recipe)) =>
       bears_out(entries, recipe, repeats) and not has_had(entries, recipe, :passed)
-    :flaky(recipe, failures, runs) => 0 < failures < runs
+    some(:flaky(recipe, failures, runs)) => 0 < failures < runs
       and failures == times(entries, recipe, :failed)
       and runs == failures + times(entries, recipe, :passed)
-    :broken(_) =>
+    some(:broken(_)) =>
       entries.last() is some(last) and last.plan.cuts.is_empty() and last.verdict is :failed
+    none => all_passed(entries)
   }
 }
 
@@ -226,15 +226,15 @@ pub fn explore<E>(
     }
 
     fault = confirm(edit journal, recipe, repeats, try_plan)
-      else panic("a narrowed recipe has failed at least once")
 
     match fault {
-      :reliable(_) => return fault
-      :broken(_) => return :broken(plan)  // Narrowing against a wedged server means nothing.
-      :flaky(_, failures, _) => if failures > most_failures {
+      some(:reliable(_)) => return fault
+      some(:broken(_)) => return :broken(plan)  // Narrowing against a wedged server means nothing.
+      some(:flaky(_, failures, _)) => if failures > most_failures {
         best = fault
         most_failures = failures
       }
+      none => panic("a narrowed recipe has failed at least once")
     }
 
     suspects += 1
