@@ -2,25 +2,35 @@
 # Runs the demo against the built relay. Its bug is at byte 8, in the middle of "ê".
 set -e
 demo="$(dirname "$0")/../demo/hunt.py"
+readme="$(dirname "$0")/../README.md"
 
 mkfifo ready
 "$PROGRAM" --listen "127.0.0.1:$PORT" > ready &
 trap "kill $!" EXIT
 read -r _ < ready
 
+# Runs one of the README's examples, and checks that it prints what's shown. That's left in out.txt.
+run_example() {
+  python3 "$demo" "$PORT" "$@" > out.txt
+  sed -n "\\|^    [$] python3 demo/hunt.py 9000 $*\$|,/^\$/p" "$readme" | sed '1d;$d;s/^    //' |
+    diff - out.txt
+}
+
 # The splits are longer than usual, so that a busy machine still reads between the pieces.
-python3 "$demo" "$PORT" hunt split=200ms > hunt.txt
-tail -n 2 hunt.txt > found.txt
+run_example hunt split=200ms
+tail -n 2 out.txt > found.txt
 diff - found.txt <<END
 reliable client:8:200ms
 note client:8:200ms is inside a multibyte character
 END
 
-test "$(python3 "$demo" "$PORT" replay client:8:200ms | tail -n 1)" = "reliable client:8:200ms"
+run_example replay client:8:200ms
+test "$(tail -n 1 out.txt)" = "reliable client:8:200ms"
 test "$(python3 "$demo" "$PORT" replay client:7:200ms | tail -n 1)" = "clean"
 test "$(python3 "$demo" "$PORT" hunt split=off stall=off tries=50 | tail -n 1)" = "clean"
 
-python3 "$demo" "$PORT" sweep server=off client=6-9 cut=200ms batch=1 | tail -n 3 > found.txt
+run_example sweep server=off client=6-9 cut=200ms batch=1
+tail -n 3 out.txt > found.txt
 diff - found.txt <<END
 reliable client:8:200ms
 note client:8:200ms is inside a multibyte character
